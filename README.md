@@ -1,0 +1,3 @@
+# Turning the Pages
+
+Animates a book of drawn pages being opened, leafed through and riffled.

@@ -1,0 +1,82 @@
+// Which page is printed where.
+//
+// A leaf is anything that turns. Leaf 0 is the front cover, leaves 1 to `sheets` are paper, and the
+// last leaf is the back cover. An opening is a count of the leaves that lie on the left.
+
+pub data Binding { pages: Size }
+
+// The recto of a leaf faces up while it lies on the right, and the verso while it lies on the left.
+pub type Side = recto | verso
+
+pub type Face = front | inside_front | page(Int) | inside_back | back
+
+// An odd count of pages leaves the last sheet with a blank verso.
+pub fn Binding.sheets(self) -> Size {
+  claim @pages <= 2 * result <= @pages + 1
+
+  (@pages + 1) / 2
+}
+
+pub fn Binding.leaves(self) -> Int { @sheets() + 2 }
+
+pub fn Binding.is_cover(self, leaf: Int) -> Bool { leaf == 0 or leaf == @leaves() - 1 }
+
+pub fn Binding.has(self, face: Face) -> Bool {
+  if face is :page(number) { 1 <= number <= @pages } else { true }
+}
+
+pub fn Binding.face(self, leaf: Int, side: Side) -> Face {
+  require 0 <= leaf < @leaves()
+
+  // Each sheet carries its own two consecutive pages, and a cover carries none.
+  claim if 1 <= leaf <= @sheets() {
+    result is :page(number) and number == if side is :recto { 2 * leaf - 1 } else { 2 * leaf }
+  } else {
+    result is not :page(_)
+  }
+
+  match side {
+    :recto if leaf == 0 => :front
+    :verso if leaf == 0 => :inside_front
+    :recto if leaf > @sheets() => :inside_back
+    :verso if leaf > @sheets() => :back
+    :recto => :page(2 * leaf - 1)
+    :verso => :page(2 * leaf)
+  }
+}
+
+// Whether the face is on top of one of the two stacks.
+pub spec fn Binding.shows(self, opening: Int, face: Face) -> Bool {
+  (0 < opening <= @leaves() and @face(opening - 1, :verso) == face)
+    or (0 <= opening < @leaves() and @face(opening, :recto) == face)
+}
+
+pub fn Binding.opening_for(self, face: Face) -> Int {
+  require @has(face)
+  claim 0 <= result <= @leaves() and @shows(result, face)
+
+  match face {
+    :front => 0
+    :inside_front => 1
+    :page(number) => number / 2 + 1
+    :inside_back => @leaves() - 1
+    :back => @leaves()
+  }
+}
+
+pub proof fn no_face_is_printed_twice(book: Binding, a: Int, a_side: Side, b: Int, b_side: Side) {
+  require 0 <= a < book.leaves(), 0 <= b < book.leaves()
+  claim if book.face(a, a_side) == book.face(b, b_side) { a == b and a_side == b_side }
+}
+
+test "three pages take two sheets between the covers" {
+  book = Binding { pages: 3 }
+  faces = List.filled_by(book.leaves(), leaf => (book.face(leaf, :recto), book.face(leaf, :verso)))
+  expect faces
+    == [(:front, :inside_front), (:page(1), :page(2)), (:page(3), :page(4)), (:inside_back, :back)]
+}
+
+test "an even page faces the odd page after it" {
+  book = Binding { pages: 4 }
+  expect [1, 2, 3, 4].map(number => book.opening_for(:page(number))) == [1, 2, 2, 3]
+}
