@@ -1,0 +1,128 @@
+// Where each leaf is, at each moment of a move from one opening to another.
+import ./binding { Binding }
+
+// Further than this, a reader riffles.
+const max_single_turns = 3
+
+// A riffle releases its sheets over about this long, unless that would blur or dawdle.
+const riffle_ms = 2000
+const min_riffle_gap_ms = 30
+const max_riffle_gap_ms = 170
+
+pub table Gait | flight_ms: Int {
+  cover        | 1500
+  single       | 1100
+  riffle       | 650
+}
+
+// `turned` runs from 0 on the right to the gait's `flight_ms` on the left, whichever way the leaf
+// is going.
+pub data Flight { leaf: Int, turned: Int }
+
+// The book at one moment. The first `left` leaves lie on the left, and the last `right` leaves on
+// the right. The gait and the direction say how the paper in the air bends.
+pub type Pose {
+  pub readonly binding: Binding,
+  pub readonly left: Size,
+  pub readonly air: List<Flight> = [],
+  pub readonly right: Size,
+  pub readonly gait: Gait = :single,
+  pub readonly is_forward: Bool = true,
+}
+  // No leaf is lost or doubled.
+  claim @left + @air.size + @right == @binding.leaves()
+
+  // The leaves in the air are those between the stacks, and none has overtaken another.
+  claim every i in 0..@air.size {
+    @air[i].leaf == @left + i and 0 < @air[i].turned < @gait.flight_ms
+  }
+  claim every i in 1..@air.size { @air[i - 1].turned > @air[i].turned }
+
+  // A cover moves alone.
+  claim every i in 0..@air.size {
+    if @binding.is_cover(@air[i].leaf) { @air.size == 1 }
+  }
+
+pub fn Pose.flat(binding: Binding, opening: Int) -> Pose {
+  require 0 <= opening <= binding.leaves()
+
+  Pose { binding, left: opening, right: binding.leaves() - opening }
+}
+
+// A run of leaves that turn the same way, each starting `gap_ms` after the one before.
+pub type Move {
+  pub readonly binding: Binding,
+  pub readonly from: Size,
+  pub readonly to: Size,
+  pub readonly gait: Gait,
+  gap_ms: Int,
+}
+  claim @from != @to and max(@from, @to) <= @binding.leaves()
+  claim 0 < @gap_ms <= @gait.flight_ms
+  claim if min(@from, @to) == 0 or max(@from, @to) == @binding.leaves() { @count() == 1 }
+
+// Returns the first move on the way to an opening. It stops short if there's a cover to turn.
+pub fn Move.toward(binding: Binding, from: Int, goal: Int) -> Move {
+  require 0 <= from <= binding.leaves(), 0 <= goal <= binding.leaves(), from != goal
+  claim result.binding == binding and result.from == from
+  claim from < result.to <= goal or goal <= result.to < from
+
+  (next, first_leaf) = if from < goal { (from + 1, from) } else { (from - 1, from - 1) }
+  if binding.is_cover(first_leaf) {
+    return Move { binding, from, to: next, gait: :cover, gap_ms: Gait.cover.flight_ms }
+  }
+
+  to = goal.clamp(1, binding.leaves() - 1)
+  distance = (to - from).abs()
+  if distance <= max_single_turns {
+    return Move { binding, from, to, gait: :single, gap_ms: Gait.single.flight_ms }
+  }
+
+  gap_ms = (riffle_ms / distance).clamp(min_riffle_gap_ms, max_riffle_gap_ms)
+  Move { binding, from, to, gait: :riffle, gap_ms }
+}
+
+pub fn Move.count(self) -> Int { (@to - @from).abs() }
+
+pub fn Move.duration_ms(self) -> Int {
+  claim result > 0
+
+  (@count() - 1) * @gap_ms + @gait.flight_ms
+}
+
+// How far to the left a leaf would be if the stacks didn't stop it.
+fn Move.turned(self, leaf: Int, at_ms: Int) -> Int {
+  if @from < @to {
+    at_ms - (leaf - @from) * @gap_ms
+  } else {
+    @gait.flight_ms - at_ms + (@from - 1 - leaf) * @gap_ms
+  }
+}
+
+pub fn Move.pose(self, at_ms: Int) -> Pose {
+  claim result.binding == @binding
+
+  // Only the move's own leaves ever leave their stacks.
+  claim min(@from, @to) <= result.left and result.left + result.air.size <= max(@from, @to)
+
+  // It begins and ends with everything lying flat.
+  claim if at_ms <= 0 { result.left == @from and result.air.is_empty() }
+  claim if at_ms >= @duration_ms() { result.left == @to and result.air.is_empty() }
+
+  end = max(@from, @to)
+  var left = min(@from, @to)
+  while left < end and @turned(left, at_ms) >= @gait.flight_ms {
+    invariant if at_ms >= @duration_ms() and @to < @from { left == @to }
+
+    left += 1
+  }
+
+  var air = List<Flight>(), leaf = left
+  while leaf < end and @turned(leaf, at_ms) > 0 {
+    air.push(Flight { leaf, turned: @turned(leaf, at_ms) })
+    leaf += 1
+  }
+
+  right = @binding.leaves() - leaf
+  Pose { binding: @binding, left, air, right, gait: @gait, is_forward: @from < @to }
+}
