@@ -1,0 +1,96 @@
+// The timeline: which moves lead to each pause, and how the book stands in each frame.
+import ./binding { Binding, Face }
+import ./motion { Move, Pose }
+
+pub type FrameRate = Int where 1 <= it <= 240
+pub type PauseMs = Int where 1 <= it <= 24 * 60 * 60 * 1000
+
+pub data Pause { face: Face, ms: PauseMs }
+
+// Frames are counted from 0, and a range of them leaves out its end.
+pub data Scene { move: Move, start: Size, end: Size }
+
+// The way to one pause, and the pause itself, which lasts from `arrival` to `end`.
+pub data Leg { scenes: List<Scene>, opening: Size, arrival: Size, end: Size }
+
+pub type Film {
+  pub readonly binding: Binding,
+  pub readonly fps: FrameRate,
+  pub readonly legs: List<Leg>,
+}
+  claim every leg in @legs { leg.opening <= @binding.leaves() and leg.arrival < leg.end }
+  claim every leg in @legs {
+    every scene in leg.scenes { scene.move.binding == @binding }
+  }
+
+  // The pauses come in order, and don't overlap.
+  claim every later in 0..@legs.size {
+    every earlier in 0..later { @legs[earlier].end <= @legs[later].arrival }
+  }
+
+// This rounds up, so that nothing is cut short.
+fn frames_for(ms: Int, fps: FrameRate) -> Int { (ms * fps).ceil_div(1000) }
+
+spec fn Leg.fulfills(self, pause: Pause, binding: Binding, fps: Int) -> Bool {
+  binding.shows(@opening, pause.face) and (@end - @arrival) * 1000 >= pause.ms * fps
+}
+
+fn plan_leg(binding: Binding, from: Size, start: Size, pause: Pause, fps: FrameRate) -> Leg {
+  require from <= binding.leaves(), binding.has(pause.face)
+  claim result.fulfills(pause, binding, fps)
+  claim result.opening <= binding.leaves() and start <= result.arrival < result.end
+  claim every scene in result.scenes { scene.move.binding == binding }
+
+  goal = binding.opening_for(pause.face)
+  var scenes = List<Scene>(), opening = from, frame = start
+  while opening != goal {
+    move = Move.toward(binding, opening, goal)
+    end = frame + frames_for(move.duration_ms(), fps)
+    scenes.push(Scene { move, start: frame, end })
+    opening = move.to
+    frame = end
+  }
+
+  Leg { scenes, opening: goal, arrival: frame, end: frame + frames_for(pause.ms, fps) }
+}
+
+// The film begins with the book closed, and ends with its last pause.
+pub fn Film.plan(binding: Binding, pauses: [Pause], fps: FrameRate) -> Film {
+  require pauses.all(pause => binding.has(pause.face))
+  claim result.binding == binding and result.fps == fps and result.legs.size == pauses.size
+
+  // Each pause gets an opening that shows its page, for at least the time that was asked.
+  claim every i in 0..pauses.size { result.legs[i].fulfills(pauses[i], binding, fps) }
+
+  var legs = List<Leg>(), opening: Size = 0, frame: Size = 0
+  for pause in pauses {
+    leg = plan_leg(binding, opening, frame, pause, fps)
+    opening = leg.opening
+    frame = leg.end
+    legs.push(leg)
+  }
+
+  Film { binding, fps, legs }
+}
+
+pub fn Film.frames(self) -> Size {
+  claim every leg in @legs { leg.end <= result }
+
+  @legs.last()?.end else 0
+}
+
+pub fn Film.pose(self, frame: Size) -> Pose {
+  require frame < @frames()
+  claim result.binding == @binding
+
+  // In every frame of a pause, the book lies flat at that pause's opening.
+  claim every leg in @legs {
+    if leg.arrival <= frame < leg.end { result.air.is_empty() and result.left == leg.opening }
+  }
+
+  leg = @legs.first_where(each => frame < each.end) else panic("the last leg ends the film")
+  if frame >= leg.arrival { return Pose.flat(@binding, leg.opening) }
+
+  scene = leg.scenes.first_where(each => frame < each.end) else panic("a scene ends at the arrival")
+  scene.move.pose((frame - scene.start) * 1000 / @fps)
+}
