@@ -1,0 +1,117 @@
+// The drawing on one face of a leaf. It's measured in millimeters from the top left corner, and
+// stays as shapes, so that it's sharp at any size of frame.
+import shading { Rgb }
+import vectors { vec2 }
+
+pub type Point = vectors.Vec2<F64>
+pub type Points = List<Point> where it.size >= 2
+
+pub type Shape =
+  | disc(center: Point, radius: F64)
+  | ring(center: Point, radius: F64, width: F64)
+  | polygon(corners: Points)
+  | line(points: Points, width: F64)
+
+pub data Mark { shape: Shape, color: Rgb }
+
+// The page is divided into this many cells each way, and each lists the marks that come near it.
+const grid = 24
+
+pub type Artwork { size: Point, ground: Rgb, marks: List<Mark>, cells: List<List<Size>> }
+
+// Later marks cover earlier ones.
+pub fn Artwork.new(size: Point, ground: Rgb, take marks: List<Mark>) -> Artwork {
+  var cells = List.filled(grid * grid, List<Size>())
+  margin = size.scale(0.5 / F64(grid))
+  for index, mark in marks {
+    (low, high) = mark.shape.bounds()
+    (left, top) = cell_at(low - margin, size)
+    (right, bottom) = cell_at(high + margin, size)
+    for row in top..=bottom {
+      for column in left..=right { cells[row * grid + column].push(index) }
+    }
+  }
+
+  Artwork { size, ground, marks, cells }
+}
+
+fn cell_at(point: Point, size: Point) -> (Int, Int) {
+  cell = point.over(size).scale(F64(grid))
+  (cell.x.to_int_clamped(0, grid - 1), cell.y.to_int_clamped(0, grid - 1))
+}
+
+// `blur` is how much of the page one pixel covers. Edges are smoothed over that width.
+pub fn Artwork.color_at(self, point: Point, blur: F64) -> Rgb {
+  // A mark that's more than half a cell away isn't listed, so no blur may reach further.
+  reach = min(blur, min(@size.x, @size.y) / F64(grid))
+  (column, row) = cell_at(point, @size)
+  var color = @ground
+  for index in @cells[row * grid + column] {
+    mark = @marks[index]
+    color = color.mix(mark.color, F32(mark.shape.coverage(point, reach)))
+  }
+
+  color
+}
+
+fn Shape.bounds(self) -> (Point, Point) {
+  match self {
+    :disc(center, radius) => bounds_around([center], radius)
+    :ring(center, radius, width) => bounds_around([center], radius + width / 2.0)
+    :polygon(corners) => bounds_around(corners, 0.0)
+    :line(points, width) => bounds_around(points, width / 2.0)
+  }
+}
+
+fn bounds_around(points: [Point], margin: F64) -> (Point, Point) {
+  var low = points[0], high = points[0]
+  for point in points { (low, high) = (low.min(point), high.max(point)) }
+  (low - vec2(margin, margin), high + vec2(margin, margin))
+}
+
+fn Shape.coverage(self, point: Point, blur: F64) -> F64 {
+  match self {
+    :disc(center, radius) => band_coverage((point - center).length(), 2.0 * radius, blur)
+    :ring(center, radius, width) => band_coverage((point - center).length() - radius, width, blur)
+    :line(points, width) => band_coverage(distance_to_path(point, points), width, blur)
+    :polygon(corners) => {
+      closing = distance_to_path(point, [corners[corners.size - 1], corners[0]])
+      distance = min(closing, distance_to_path(point, corners))
+      edge_coverage(if encloses(corners, point) { -distance } else { distance }, blur)
+    }
+  }
+}
+
+fn edge_coverage(outside_by: F64, blur: F64) -> F64 { (0.5 - outside_by / blur).clamp(0.0, 1.0) }
+
+// Counting both edges makes a line that's thinner than a pixel fade, where one would fatten it.
+fn band_coverage(from_middle: F64, width: F64, blur: F64) -> F64 {
+  edge_coverage(from_middle - width / 2.0, blur) - edge_coverage(from_middle + width / 2.0, blur)
+}
+
+fn distance_to_path(point: Point, path: [Point]) -> F64 {
+  var nearest = F64.infinity()
+  for i in 1..path.size {
+    (along, offset) = (path[i] - path[i - 1], point - path[i - 1])
+    length = along.length_squared()
+    share = if length > 0.0 { (offset.dot(along) / length).clamp(0.0, 1.0) } else { 0.0 }
+    nearest = min(nearest, (offset - along.scale(share)).length_squared())
+  }
+
+  nearest.sqrt()
+}
+
+// This is the even-odd rule.
+fn encloses(corners: Points, point: Point) -> Bool {
+  var is_inside = false, a = corners[corners.size - 1]
+  for b in corners {
+    crosses_row = (a.y > point.y) != (b.y > point.y)
+    if crosses_row and point.x < a.x + (point.y - a.y) / (b.y - a.y) * (b.x - a.x) {
+      is_inside = not is_inside
+    }
+
+    a = b
+  }
+
+  is_inside
+}
