@@ -10,6 +10,16 @@ pub type Side = recto | verso
 
 pub type Face = front | inside_front | page(Int) | inside_back | back
 
+pub fn Face.label(self) -> Text {
+  match self {
+    :front => "the front cover"
+    :inside_front => "the inside of the front cover"
+    :page(number) => "page {number}"
+    :inside_back => "the inside of the back cover"
+    :back => "the back cover"
+  }
+}
+
 // An odd count of pages leaves the last sheet with a blank verso.
 pub fn Binding.sheets(self) -> Size {
   claim @pages <= 2 * result <= @pages + 1

@@ -1,0 +1,135 @@
+// Reads a book file. README.md describes the format.
+import shading { Rgb, srgb }
+import vectors { vec2 }
+import ./art { Artwork, Mark, Shape }
+import ./binding { Binding, Face }
+import ./book { Book, Stock }
+import ./fields { Fields, Mistake, unexpected }
+import ./film { Pause }
+
+const max_pages = 100_000
+
+// It has no line if it's about the file as a whole.
+pub data BadBook { line: Int?, message: Text }
+
+type Drawing { face: Face, marks: List<Mark> = [] }
+
+type Draft {
+  pages: Size? = none,
+  stock: Stock = Stock {},
+  paper: Rgb = srgb(0xf7f1e3),
+  cloth: Rgb = srgb(0x7d2a2a),
+  drawings: List<Drawing> = [],
+  pauses: List<Pause> = [],
+
+  // The settings and faces that have been given, since each may be given only once.
+  given: Set<Text> = Set(),
+}
+
+pub fn parse(text: Str) -> Book {
+  var draft = Draft {}
+  for index, line in text.trim_prefix("\u{feff}").lines() {
+    var words = Fields(line)
+    if words.peek() is none { continue }
+    draft.read_line(edit words) catch e { fail BadBook { line: index + 1, message: e.message } }
+  }
+
+  pages = draft.pages else fail BadBook { line: none, message: "there's no 'pages' line" }
+  if draft.pauses.is_empty() {
+    fail BadBook { line: none, message: "there's no 'pause' line" }
+  }
+
+  Draft { stock, paper, cloth, drawings, pauses, .. } = take draft
+  var artwork = Map<Face, Artwork>()
+  for drawing in take drawings {
+    ground = book.ground_color(drawing.face, paper, cloth)
+    artwork[drawing.face] = Artwork(vec2(stock.width, stock.height), ground, drawing.marks)
+  }
+
+  Book { binding: Binding { pages }, stock, paper, cloth, artwork, pauses }
+}
+
+fn Draft.read_line(edit self, edit words: Fields) {
+  keyword = words.word("a keyword")
+  if keyword == "pause" {
+    face = @read_face(edit words)
+    @pauses.push(Pause { face, ms: words.pause_ms() })
+  } else if keyword == "draw" {
+    face = @read_face(edit words)
+    @give_once(face.label())
+    @drawings.push(Drawing { face })
+  } else if ShapeName.from_name(keyword) is some(name) {
+    if @drawings.is_empty() {
+      fail Mistake { message: "a shape needs a 'draw' line above it" }
+    }
+
+    color = words.color()
+    @drawings[@drawings.size - 1].marks.push(Mark { shape: read_shape(name, edit words), color })
+  } else {
+    setting = SettingName.from_name(keyword)
+      else fail unexpected(keyword, "a setting, a shape, 'draw' or 'pause'")
+    @give_once("'{keyword}'")
+    @read_setting(setting, edit words)
+  }
+
+  words.finish()
+}
+
+fn Draft.give_once(edit self, name: Str) {
+  if @given.has(name) { fail Mistake { message: "{name} was already given" } }
+  @given.add(name)
+}
+
+type SettingName = pages | size | thickness | stiffness | paper | cloth
+
+fn Draft.read_setting(edit self, setting: SettingName, edit words: Fields) {
+  match setting {
+    :pages => @pages = words.whole("a count", 1, max_pages)
+    :size => {
+      @stock.width = words.number("a width", 10.0, 2000.0)
+      @stock.height = words.number("a height", 10.0, 2000.0)
+    }
+    :thickness => @stock.thickness = words.number("a thickness", 0.01, 5.0)
+    :stiffness => @stock.stiffness = words.whole("a stiffness", 1, 10)
+    :paper => @paper = words.color()
+    :cloth => @cloth = words.color()
+  }
+}
+
+fn Draft.read_face(self, edit words: Fields) -> Face {
+  pages = @pages else fail Mistake { message: "a 'pages' line has to come before this" }
+  wanted = "a page from 1 to {pages}, front, inside-front, inside-back or back"
+  word = words.word(wanted)
+  match word {
+    "front" => :front
+    "inside-front" => :inside_front
+    "inside-back" => :inside_back
+    "back" => :back
+    else => {
+      if word.to_int() is some(number) and 1 <= number <= pages { return :page(number) }
+      fail unexpected(word, wanted)
+    }
+  }
+}
+
+type ShapeName = rect | disc | ring | polygon | line
+
+fn read_shape(name: ShapeName, edit words: Fields) -> Shape {
+  match name {
+    :rect => {
+      low = words.point()
+      high = low + vec2(words.length("a width"), words.length("a height"))
+      :polygon([low, vec2(high.x, low.y), high, vec2(low.x, high.y)])
+    }
+    :disc => :disc(words.point(), words.length("a radius"))
+    :ring => {
+      width = words.length("a pen width")
+      :ring(words.point(), words.length("a radius"), width)
+    }
+    :polygon => :polygon(words.points(3))
+    :line => {
+      width = words.length("a pen width")
+      :line(words.points(2), width)
+    }
+  }
+}

@@ -1,0 +1,81 @@
+const sample = """
+  pages 6  // A comment.
+  thickness 0.5
+  stiffness 9
+  pause 5 1.1
+  pause inside-front 2
+
+  draw 3
+    rect #ff0000 10 20 30 5
+    disc #00ff00 50 50 4
+    ring #0000ff 2 50 80 10
+    polygon #000000 70 10 90 10 90 30
+    line #ffffff 2 10 100 30 100 30 120
+  draw back
+  size 100 150
+  paper #808080
+  cloth #102030
+  """
+
+test "settings and pauses are read, wherever they stand" {
+  read = parse(sample)
+  expect read.binding.pages == 6
+  expect read.stock == Stock { width: 100.0, height: 150.0, thickness: 0.5, stiffness: 9 }
+  expect read.pauses
+    == [Pause { face: :page(5), ms: 1100 }, Pause { face: :inside_front, ms: 2000 }]
+  expect read.artwork[:back].color_at(vec2(1.0, 1.0), 0.1) == srgb(0x102030)
+}
+
+test "each shape lands where it was put" {
+  read = parse(sample)
+  for (x, y, hex) in [
+    (39.0, 24.0, 0xff0000),
+    (39.0, 26.0, 0x808080),
+    (53.0, 50.0, 0x00ff00),
+    (60.5, 80.0, 0x0000ff),
+    (50.0, 80.0, 0x808080),
+    (85.0, 15.0, 0x000000),
+    (30.5, 110.0, 0xffffff),
+  ] {
+    color = read.artwork[:page(3)].color_at(vec2(x, y), 0.1)
+    expect color.to_srgb().opaque().to_bytes() == srgb(u32(hex)).to_srgb().opaque().to_bytes()
+  }
+}
+
+test "a mistake is reported with its line" {
+  faces = "a page from 1 to 4, front, inside-front, inside-back or back"
+  seconds = "seconds from 0.001 to 86400, to three places at most"
+  cases: List<(Text, Text)> = [
+    ("pause 5 1", "expected {faces}, but found '5'"),
+    ("draw 0", "expected {faces}, but found '0'"),
+    ("pause 1", "expected {seconds}, but the line ends"),
+    ("pause 1 0", "expected {seconds}, but found '0'"),
+    ("draw 1", "page 1 was already given"),
+    ("pages 8", "'pages' was already given"),
+    ("stiffness 11", "expected a stiffness from 1 to 10, but found '11'"),
+    ("size nan 100", "expected a width from 10 to 2000, but found 'nan'"),
+    ("paper #fff", "expected a color such as #c0392b, but found '#fff'"),
+    ("disc #000000 1 1 -1", "expected a radius from 0 to 100000, but found '-1'"),
+    ("disc #000000 1 1 1 1", "expected the end of the line, but found '1'"),
+    ("polygon #000000 0 0 1 1", "expected an x from -100000 to 100000, but the line ends"),
+    ("star", "expected a setting, a shape, 'draw' or 'pause', but found 'star'"),
+  ]
+  for (line, message) in cases {
+    expect parse("pages 4\ndraw 1\n{line}") fails BadBook { line: 3, message }
+  }
+}
+
+test "a book needs its count of pages first, and a pause" {
+  expect parse("") fails BadBook { line: none, message: "there's no 'pages' line" }
+  expect parse("pages 2") fails BadBook { line: none, message: "there's no 'pause' line" }
+  expect parse("pause 1 1\npages 2") fails BadBook { line: 1, .. }
+  expect parse("pages 2\ndisc #000000 1 1 1") fails BadBook { line: 2, .. }
+}
+
+test "a damaged file is refused, or pauses only on pages that it has" (at: u16, new_byte: u8?) {
+  var bytes = copy sample.bytes
+  index = Int(at) % bytes.size
+  if new_byte is some(byte) { bytes[index] = byte } else { bytes.truncate(index) }
+  read = parse(bytes.utf8_lossy()) catch _ { return }
+  expect read.pauses.all(pause => read.binding.has(pause.face))
+}

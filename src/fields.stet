@@ -1,0 +1,89 @@
+// Reads the words of one line of a book file as values, and checks their ranges.
+import shading { Rgb }
+import vectors { vec2 }
+import ./art { Point, Points }
+import ./film { PauseMs }
+
+// Shapes may run off the page, by up to this many millimeters.
+const max_length = 100_000.0
+
+type Seconds = Decimal(3)
+
+pub data Mistake { message: Text }
+
+pub type Fields { words: List<Str>, next: Size = 0 }
+
+// A word that begins with // starts a comment.
+pub fn Fields.new(line: Str) -> Fields {
+  var words = List<Str>()
+  for word in line.words() {
+    if word.starts_with("//") { break }
+    words.push(word)
+  }
+
+  Fields { words }
+}
+
+pub fn Fields.peek(self) -> Str? { @words.get(@next) }
+
+pub fn Fields.word(edit self, wanted: Str) -> Text {
+  word: Text = @peek() else fail Mistake { message: "expected {wanted}, but the line ends" }
+  @next += 1
+  word
+}
+
+pub fn Fields.finish(self) {
+  if @peek() is some(word) { fail unexpected(word, "the end of the line") }
+}
+
+pub fn unexpected(word: Str, wanted: Str) -> Mistake {
+  Mistake { message: "expected {wanted}, but found '{word}'" }
+}
+
+fn Fields.read<T: Owned>(edit self, wanted: Str, convert: fn(Str) -> T?) -> T {
+  word = @word(wanted)
+  convert(word) else fail unexpected(word, wanted)
+}
+
+pub fn Fields.whole(edit self, name: Str, low: Int, high: Int) -> Int {
+  @read("{name} from {low} to {high}", word => {
+    number = try word.to_int()
+    if low <= number <= high { number } else { none }
+  })
+}
+
+pub fn Fields.number(edit self, name: Str, low: F64, high: F64) -> F64 {
+  @read("{name} from {low} to {high}", word => {
+    number = try word.to_float()
+    if low <= number <= high { number } else { none }
+  })
+}
+
+pub fn Fields.length(edit self, name: Str) -> F64 { @number(name, 0.0, max_length) }
+
+pub fn Fields.point(edit self) -> Point {
+  x = @number("an x", -max_length, max_length)
+  vec2(x, @number("a y", -max_length, max_length))
+}
+
+// Reads the rest of the line.
+pub fn Fields.points(edit self, at_least: Int) -> Points {
+  require at_least >= 2
+
+  var points = List<Point>()
+  while points.size < at_least or @peek() is not none { points.push(@point()) }
+  points
+}
+
+pub fn Fields.color(edit self) -> Rgb {
+  @read("a color such as #c0392b", word => {
+    digits = try word.strip_prefix("#")
+    if digits.size == 6 { shading.srgb(u32(try digits.parse_digits(16))) } else { none }
+  })
+}
+
+pub fn Fields.pause_ms(edit self) -> PauseMs {
+  @read("seconds from 0.001 to 86400, to three places at most", word => {
+    PauseMs.of((try Seconds.read(word)).units)
+  })
+}
