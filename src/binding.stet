@@ -3,7 +3,11 @@
 // A leaf is anything that turns. Leaf 0 is the front cover, leaves 1 to `sheets` are paper, and the
 // last leaf is the back cover. An opening is a count of the leaves that lie on the left.
 
-pub data Binding { pages: Size }
+pub const max_pages = 100_000
+
+pub type PageCount = Int where 1 <= it <= max_pages
+
+pub data Binding { pages: PageCount }
 
 // The recto of a leaf faces up while it lies on the right, and the verso while it lies on the left.
 pub type Side = recto | verso

@@ -2,12 +2,10 @@
 import shading { Rgb, srgb }
 import vectors { vec2 }
 import ./art { Artwork, Mark, Shape }
-import ./binding { Binding, Face }
+import ./binding { Binding, Face, PageCount, max_pages }
 import ./book { Book, Stock }
 import ./fields { Fields, Mistake, unexpected }
 import ./film { Pause }
-
-const max_pages = 100_000
 
 // It has no line if it's about the file as a whole.
 pub data BadBook { line: Int?, message: Text }
@@ -15,7 +13,7 @@ pub data BadBook { line: Int?, message: Text }
 type Drawing { face: Face, marks: List<Mark> = [] }
 
 type Draft {
-  pages: Size? = none,
+  pages: PageCount? = none,
   stock: Stock = Stock {},
   paper: Rgb = srgb(0xf7f1e3),
   cloth: Rgb = srgb(0x7d2a2a),

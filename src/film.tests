@@ -15,7 +15,7 @@ test "the book opens, riffles, pauses, turns back and closes" {
 
 test "a pause that's repeated is held twice" {
   pause = Pause { face: :front, ms: 500 }
-  film = Film.plan(Binding { pages: 0 }, [pause, pause], 3)
+  film = Film.plan(Binding { pages: 1 }, [pause, pause], 3)
   expect poses(film).map(pose => (pose.left, pose.air.size)) == List.filled(4, (0, 0))
 }
 
