@@ -1,0 +1,111 @@
+import vectors { vec2 }
+import ./binding { Binding }
+import ./helpers { Format, Instant, Weight }
+import ./motion { Move }
+import ./spine { Vec2 }
+
+// The leaves in the air, and the top of each stack, in their order.
+fn exposed(pose: Pose, stock: Stock) -> List<Leaf> {
+  first = max(pose.left - 1, 0)
+  end = min(pose.left + pose.air.size + 1, pose.binding.leaves())
+  List.filled_by(end - first, i => Leaf(pose, stock, Spine(pose, stock), first + i))
+}
+
+test "paper doesn't stretch, and its normal is square to it" (now: Instant, x: u8, y: u8) {
+  stock = now.stock()
+  (out, up, step) = (stock.width * F64(x) / 255.0, stock.height * F64(y) / 255.0, 1e-6)
+  for leaf in exposed(now.pose(), stock) {
+    here = leaf.at(out, up)
+    across = (leaf.at(out + step, up).position - here.position).scale(1.0 / step)
+    along = (leaf.at(out, up + step).position - here.position).scale(1.0 / step)
+    expect across.length().is_near(1.0, 1e-4) and along.length().is_near(1.0, 1e-4)
+    expect across.dot(along).abs() < 1e-4
+    expect (across.cross(along) - here.normal).length() < 1e-3
+  }
+}
+
+// Cuts the leaf with the plane at y. The cut stops where it would leave the paper.
+fn cut(leaf: Leaf, stock: Stock, y: F64) -> List<Vec2> {
+  var points = List<Vec2>(), up = y
+  arc = min(leaf.root.length(), stock.width)
+  for step in 0..=60 {
+    share = F64(step) / 30.0
+    out = if step <= 30 { arc * share } else { arc + (stock.width - arc) * (share - 1.0) }
+    for _ in 0..4 { up += y - leaf.at(out, up).position.y }
+    if not (0.0 <= up <= stock.height) { break }
+    points.push(leaf.at(out, up).position.xz())
+  }
+
+  points
+}
+
+fn straddles(a: Vec2, b: Vec2, c: Vec2, d: Vec2) -> Bool {
+  (b - a).cross(c - a) * (b - a).cross(d - a) < -1e-18
+}
+
+fn cross_each_other(a: [Vec2], b: [Vec2]) -> Bool {
+  for i in 1..a.size {
+    for k in 1..b.size {
+      if straddles(a[i - 1], a[i], b[k - 1], b[k]) and straddles(b[k - 1], b[k], a[i - 1], a[i]) {
+        return true
+      }
+    }
+  }
+
+  false
+}
+
+fn has_crossing(pose: Pose, stock: Stock, share_of_height: F64) -> Bool {
+  cuts = exposed(pose, stock).map(leaf => cut(leaf, stock, stock.height * share_of_height))
+  for i in 1..cuts.size {
+    if cross_each_other(cuts[i - 1], cuts[i]) { return true }
+  }
+
+  false
+}
+
+expect cross_each_other([vec2(0.0, 0.0), vec2(1.0, 1.0)], [vec2(0.0, 1.0), vec2(1.0, 0.0)])
+
+test "no leaf passes through its neighbor" (now: Instant, y: u8) {
+  expect not has_crossing(now.pose(), now.stock(), F64(y % 11) / 10.0)
+}
+
+test "the limpest paper clears both stacks all through a turn or a riffle" {
+  format = each(Format.all)
+  stock = Stock { width: format.width, height: format.height, stiffness: 1 }
+  (from, goal) = each((1, 2), (30, 31), (61, 60), (2, 1), (20, 26), (61, 55))
+  move = Move.toward(Binding { pages: 120 }, from, goal)
+  for ms in 0..move.duration_ms() by 40 {
+    expect [0.05, 0.5, 0.95].all(share => not has_crossing(move.pose(ms), stock, share))
+  }
+}
+
+test "nothing jumps, even as a leaf lifts or lands" (now: Instant) {
+  (move, stock) = (now.move(), now.stock())
+  for ms in [-1, 0, now.ms(), move.duration_ms() - 1] {
+    for leaf in 0..move.binding.leaves() {
+      corners = [move.pose(ms), move.pose(ms + 1)].map(
+        pose => Leaf(pose, stock, Spine(pose, stock), leaf).at(stock.width, 0.0).position
+      )
+      reach = stock.width + Spine(move.pose(ms), stock).thickness
+      expect (corners[1] - corners[0]).length() < 0.02 * reach
+    }
+  }
+}
+
+// The angle between the paper at the spine and at a corner, in the middle of a move.
+fn bend(from: Int, stiffness: Int, up: F64) -> F64 {
+  move = Move.toward(Binding { pages: 8 }, from, from + 1)
+  (pose, stock) = (move.pose(move.duration_ms() / 2), Stock { stiffness })
+  leaf = Leaf(pose, stock, Spine(pose, stock), from)
+  min(leaf.at(5.0, up).normal.dot(leaf.at(stock.width, up).normal), 1.0).acos().to_degrees()
+}
+
+test "stiffer paper bends less, the foot curls more than the head, and covers don't bend" {
+  for stiffness in 1..10 {
+    expect bend(2, stiffness, 0.0) > bend(2, stiffness + 1, 0.0) + 5.0
+  }
+
+  expect bend(2, 4, 0.0) > bend(2, 4, 210.0) + 10.0
+  expect bend(0, 1, 0.0) < 1e-3 and bend(5, 1, 0.0) < 1e-3
+}
