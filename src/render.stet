@@ -1,0 +1,144 @@
+// Paints one pose as a PPM picture.
+import arrays
+import parallel
+import shading { Rgb }
+import vectors { vec2 }
+import ./binding { Side }
+import ./book { Book }
+import ./camera { Camera }
+import ./light
+import ./model { Triangle, board }
+import ./motion { Pose }
+import ./raster { Band, Facet }
+import ./spine { Vec2 }
+import ./surface { Hit }
+
+pub type Pixels = Int where 16 <= it <= 8192
+
+// Each pixel has this many samples each way. The middle one comes first in the order of shading.
+const fineness = 3
+const sample_order = [4, 1, 3, 5, 7, 0, 2, 6, 8]
+
+// The rows that one core paints at a time.
+const band_rows = 8
+
+// `sides` has the side that the camera sees of each triangle.
+type Stage { book: read Book, camera: Camera, triangles: List<Triangle>, sides: List<Side> }
+
+pub fn ppm(book: Book, pose: Pose, width: Pixels, height: Pixels) -> List<u8> {
+  camera = Camera(pose, book.stock, vec2(F64(width), F64(height)))
+  triangles = model.build(pose, book.stock)
+  facets = triangles.map(triangle => {
+    [a, b, c] = arrays.map(triangle.corners, corner => {
+      camera.project(corner.position).scale(F64(fineness))
+    })
+
+    Facet(a, b, c)
+  })
+
+  sides = triangles.map(triangle => triangle.side_seen_from(camera.eye))
+  stage = Stage { book, camera, triangles, sides }
+
+  bands = parallel.filled_by(height.ceil_div(band_rows), index => {
+    top = index * band_rows
+    stage.paint_rows(facets, width, top, min(band_rows, height - top))
+  })
+
+  var bytes = copy "P6\n{width} {height}\n255\n".bytes
+  for band in bands { bytes.extend(band) }
+  bytes
+}
+
+fn Stage.paint_rows(self, facets: [Facet], width: Size, top: Size, rows: Size) -> List<u8> {
+  band = Band(facets, width * fineness, top * fineness, rows * fineness)
+  var bytes = List<u8>()
+  for row in 0..rows {
+    for column in 0..width {
+      owners = arrays.map(sample_order, sample => {
+        band.owner(column * fineness + sample % fineness, row * fineness + sample / fineness)
+      })
+
+      color = @pixel_color(vec2(F64(column), F64(top + row)), owners).to_srgb()
+      for level in [color.r, color.g, color.b] {
+        bytes.push(u8((level * 255.0 + 0.5).to_int_clamped(0, 255)))
+      }
+    }
+  }
+
+  bytes
+}
+
+// Shades each surface in the pixel once, and weighs it by how many of the samples it has.
+fn Stage.pixel_color(self, pixel: Vec2, owners: [Int?; 9]) -> Rgb {
+  var total = shading.black, is_counted = [false; 9]
+  for first, sample in sample_order {
+    if is_counted[first] { continue }
+    var count = 1
+    for other in first + 1..owners.size {
+      if not is_counted[other] and @is_one_surface(owners[first], owners[other]) {
+        is_counted[other] = true
+        count += 1
+      }
+    }
+
+    within = vec2(F64(sample % fineness) + 0.5, F64(sample / fineness) + 0.5)
+    color = @shade(pixel + within.scale(1.0 / F64(fineness)), owners[first])
+    total += color.map(level => level * F32(count) / F32(owners.size))
+  }
+
+  total
+}
+
+fn Stage.is_one_surface(self, first: Int?, second: Int?) -> Bool {
+  if first == second { return true }
+  (some(a), some(b)) = (first, second) else return false
+  @triangles[a].finish == @triangles[b].finish
+    and @sides[a] == @sides[b]
+    and @triangles[a].corners[0].normal.dot(@triangles[b].corners[0].normal) > 0.98
+}
+
+fn Stage.shade(self, pixel: Vec2, owner: Int?) -> Rgb {
+  index = owner else return @shade_table(pixel)
+  hit = @hit(pixel, index)
+  is_thin = hit.finish is :print(leaf) and not @book.binding.is_cover(leaf)
+  surface.color(@book, hit).times(light.on_book(hit, is_thin))
+}
+
+fn Stage.shade_table(self, pixel: Vec2) -> Rgb {
+  ray = @camera.ray(pixel)
+
+  // Only a very tall frame looks over the horizon.
+  if ray.z >= 0.0 { return shading.black }
+  position = @camera.eye + ray.scale((-board - @camera.eye.z) / ray.z)
+  stock = @book.stock
+  from_middle = position.xy() - vec2(0.0, stock.height / 2.0)
+  color = surface.table_color(from_middle.scale(1.0 / max(stock.width, stock.height)))
+  color.times(light.on_table())
+}
+
+// Finds where the pixel's ray meets the triangle, by Cramer's rule.
+fn Stage.hit(self, pixel: Vec2, index: Int) -> Hit {
+  triangle = @triangles[index]
+  [a, b, c] = triangle.corners
+  ray = @camera.ray(pixel)
+  (to_b, to_c) = (b.position - a.position, c.position - a.position)
+  to_eye = @camera.eye - a.position
+  (p, q) = (ray.cross(to_c), to_eye.cross(to_b))
+  inverse = 1.0 / to_b.dot(p)
+  (b_share, c_share, depth) = (to_eye.dot(p) * inverse, ray.dot(q) * inverse, to_c.dot(q) * inverse)
+
+  smooth = a.normal + (b.normal - a.normal).scale(b_share) + (c.normal - a.normal).scale(c_share)
+  normal = smooth.normalize_or_zero()
+  is_seen_from_behind = (triangle.normal().dot(normal) > 0.0) == (@sides[index] is :verso)
+
+  // A pixel covers a long, thin patch of a slanting surface. This is the side of an equal square.
+  blur = @camera.pixel_size_at(depth) / max(normal.dot(ray).abs(), 0.02).sqrt()
+  Hit {
+    finish: triangle.finish,
+    side: @sides[index],
+    position: @camera.eye + ray.scale(depth),
+    normal: if is_seen_from_behind { -normal } else { normal },
+    place: a.place + (b.place - a.place).scale(b_share) + (c.place - a.place).scale(c_share),
+    blur,
+  }
+}

@@ -1,0 +1,86 @@
+// These tests look only at the finished pixels.
+import ./book_file
+import ./motion { Move }
+
+const width = 120
+const height = 90
+
+// The inks are pure, so that no light can turn one into another.
+table Ink | hex: Str  | channels: (Bool, Bool, Bool) {
+  red     | "#ff0000" | (true, false, false)
+  green   | "#00ff00" | (false, true, false)
+  blue    | "#0000ff" | (false, false, true)
+}
+
+// One face has red at its top left, green at its top right and blue at its bottom left.
+fn marked_book(face: Str) -> Book {
+  book_file.parse("""
+    pages 12
+    pause 1 1
+    cloth #808080
+    draw {face}
+      disc {Ink.red.hex} 50 60 16
+      disc {Ink.green.hex} 110 60 16
+      disc {Ink.blue.hex} 50 150 16
+    """)
+}
+
+// Returns the middle of the pixels that have the ink.
+fn find(picture: [u8], ink: Ink) -> Vec2? {
+  pixels = picture[picture.size - width * height * 3..]
+  var total = vec2(0.0, 0.0), count = 0
+  for i in 0..width * height {
+    if (pixels[3 * i] > 8, pixels[3 * i + 1] > 8, pixels[3 * i + 2] > 8) == ink.channels {
+      total += vec2(F64(i % width), F64(i / width))
+      count += 1
+    }
+  }
+
+  if count == 0 { none } else { total.scale(1.0 / F64(count)) }
+}
+
+fn marks(book: Book, pose: Pose) -> List<Vec2> {
+  picture = ppm(book, pose, width, height)
+  Ink.all.filter_map(ink => find(picture, ink))
+}
+
+test "a picture has a header, and three bytes for each pixel" {
+  book = marked_book("1")
+  picture = ppm(book, Pose.flat(book.binding, 1), 17, 21)
+  expect picture.starts_with("P6\n17 21\n255\n") and picture.size == 13 + 17 * 21 * 3
+}
+
+test "a face shows at its own opening alone, on its own side, and the right way around" {
+  (face, shown_at, place) = each(
+    ("front", 0, "middle"),
+    ("inside-front", 1, "left"),
+    ("1", 1, "right"),
+    ("2", 2, "left"),
+    ("7", 4, "right"),
+    ("12", 7, "left"),
+    ("inside-back", 7, "right"),
+    ("back", 8, "middle"),
+  )
+  book = marked_book(face)
+  for opening in 0..=8 {
+    found = marks(book, Pose.flat(book.binding, opening))
+    expect found.size == if opening == shown_at { 3 } else { 0 }
+    [red, green, blue] = found else continue
+    expect green.x > red.x + 10.0 and blue.y > red.y + 10.0
+    seen_at = if green.x < 60.0 { "left" } else if red.x > 60.0 { "right" } else { "middle" }
+    expect seen_at == place
+  }
+}
+
+test "a sheet in the air shows its odd page and then its even page, and neither is mirrored" {
+  (from, to) = each((3, 4), (4, 3))
+  (page, is_seen_from_right) = each(("5", true), ("6", false))
+  book = marked_book(page)
+  move = Move.toward(book.binding, from, to)
+  for (ms, is_early) in [(250, true), (850, false)] {
+    found = marks(book, move.pose(ms))
+    is_on_right = is_early == (from < to)
+    expect found.size == if is_on_right == is_seen_from_right { 3 } else { 0 }
+    if found is [red, green, blue] { expect (green - red).cross(blue - red) > 0.0 }
+  }
+}
