@@ -4,6 +4,8 @@ import system
 import ./book { Book }
 import ./book_file { BadBook }
 import ./film { Film, FrameRate }
+import ./reel
+import ./render { Pixels }
 import ./storyboard
 
 // Animates a book being opened, leafed through and riffled.
@@ -14,7 +16,15 @@ data Options {
 
 type Command =
   | plan(book: cli.File)  // list the moves and pauses, with their frames
+  | render(book: cli.File, folder: cli.File, Render)  // save the frames as PPM files
 
+data Render {
+  width: Pixels = 800,   // in pixels
+  height: Pixels = 600,  // in pixels
+  frame: Int?,           // save only this frame, counted from 1
+}
+
+Render is cli.Cli
 Options is cli.Cli { command as "COMMAND" }
 
 // Each case holds the message for the user.
@@ -31,12 +41,31 @@ fn print(text: Str) {
   io.with_stdout(add => add(text)) catch e { fail Failure.write_failed("{e}") }
 }
 
+fn save_frames(book: Book, fps: FrameRate, folder: Path, wanted: Render) {
+  film = Film.plan(book.binding, book.pauses, fps)
+  format = reel.Format { width: wanted.width, height: wanted.height }
+  if wanted.frame is some(number) {
+    if number < 1 or number > film.frames() {
+      fail Failure.bad_input("--frame must be 1 to {film.frames()} for this film")
+    }
+
+    reel.save_one(book, film, format, folder, number) catch e { fail Failure.write_failed("{e}") }
+  } else {
+    reel.save_all(book, film, format, folder) catch e { fail Failure.write_failed("{e}") }
+  }
+
+  saved = if wanted.frame is none { film.frames() } else { 1 }
+  print("saved {saved.with_noun("frame", "frames")}\n")
+}
+
 fn run(options: Options) {
   match options.command {
     :plan(file) => {
       book = read_book(file)
       print(storyboard.describe(Film.plan(book.binding, book.pauses, options.fps), book.pauses))
     }
+    :render(file, folder, wanted) =>
+      save_frames(read_book(file), options.fps, folder.path(), wanted)
   }
 }
 

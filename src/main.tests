@@ -1,9 +1,10 @@
 // These tests run the real main on a simulated machine.
-import server/scenarios { CommandResult, run_command }
+import server/scenarios { CommandResult, read_file, read_file_bytes, run_command, write_file }
 
 fn with_tool(scene: fn()) {
   files = [
     ("tour", "pages 20\npause 2 1\npause 19 0.5\npause back 1\npause 17 1\npause front 1\n"),
+    ("short", "pages 4\ndraw 3\ndisc #ff0000 70 100 60\npause 3 1.1\npause 1 0.1\n"),
     ("bad", "pages 2\n\npause 1 soon\n"),
     ("empty", ""),
   ]
@@ -45,5 +46,58 @@ test "a bad book or option is refused" with scenarios {
     expect run_command("plan empty") == refusal(2, "there's no 'pages' line")
     expect run_command("plan x") == refusal(2, "\"x\": no such file or folder")
     expect run_command("plan tour --fps 0").exit_code == 2
+  })
+}
+
+const tiny = "--fps 4 --width 32 --height 24"
+
+fn frame(folder: Str, number: Int) -> List<u8>? {
+  read_file_bytes("{folder}/frame-{number.zero_pad(5)}.ppm")
+}
+
+test "render saves every frame, and holds still for all of a pause" with scenarios {
+  with_tool(() => {
+    expect run_command("plan short --fps 4").stdout.contains("12-16       pause on page 3")
+    expect run_command("render short out {tiny}") == CommandResult { stdout: "saved 22 frames\n" }
+    for number in 0..=23 {
+      expect (frame("out", number) is not none) == (1 <= number <= 22)
+    }
+
+    for number in 13..=16 { expect frame("out", number) == frame("out", 12) }
+    for number in [1, 10, 18, 22] { expect frame("out", number) != frame("out", 12) }
+  })
+}
+
+test "a frame that's saved alone is the same as in the whole film" with scenarios {
+  with_tool(() => {
+    expect run_command("render short all {tiny}").exit_code == 0
+    for number in 1..=22 {
+      expect run_command("render short one {tiny} --frame {number}").stdout == "saved 1 frame\n"
+      expect frame("one", number) == frame("all", number) and frame("one", number + 1) is none
+    }
+
+    for number in [0, 23] {
+      expect run_command("render short one {tiny} --frame {number}")
+        == refusal(2, "--frame must be 1 to 22 for this film")
+    }
+  })
+}
+
+test "a shorter film removes the end of a longer one, and nothing else" with scenarios {
+  with_tool(() => {
+    expect run_command("render tour out {tiny}").exit_code == 0
+    others = ["notes", "frame-99.ppm", "frame-00099.png", "00099"]
+    for name in others { write_file("out/{name}", "mine") }
+    expect run_command("render short out {tiny} --frame 1").exit_code == 0
+    expect frame("out", 23) is not none
+    expect run_command("render short out {tiny}").exit_code == 0
+    expect frame("out", 22) is not none and frame("out", 23) is none and frame("out", 60) is none
+    for name in others { expect read_file("out/{name}") == "mine" }
+  })
+}
+
+test "a folder that can't be made is reported" with scenarios {
+  with_tool(() => {
+    expect run_command("render short tour {tiny}").exit_code == 3
   })
 }
