@@ -6,6 +6,7 @@ import ./binding { Binding, Face, PageCount, max_pages }
 import ./book { Book, Stock }
 import ./fields { Fields, Mistake, unexpected }
 import ./film { Pause }
+import ./lettering
 
 // It has no line if it's about the file as a whole.
 pub data BadBook { line: Int?, message: Text }
@@ -62,7 +63,9 @@ fn Draft.read_line(edit self, edit words: Fields) {
     }
 
     color = words.color()
-    @drawings[@drawings.size - 1].marks.push(Mark { shape: read_shape(name, edit words), color })
+    for shape in read_shapes(name, edit words) {
+      @drawings[@drawings.size - 1].marks.push(Mark { shape, color })
+    }
   } else {
     setting = SettingName.from_name(keyword)
       else fail unexpected(keyword, "a setting, a shape, 'draw' or 'pause'")
@@ -110,24 +113,32 @@ fn Draft.read_face(self, edit words: Fields) -> Face {
   }
 }
 
-type ShapeName = rect | disc | ring | polygon | line
+type ShapeName = rect | disc | ring | polygon | line | text
 
-fn read_shape(name: ShapeName, edit words: Fields) -> Shape {
+fn read_shapes(name: ShapeName, edit words: Fields) -> List<Shape> {
   match name {
     :rect => {
       low = words.point()
       high = low + vec2(words.length("a width"), words.length("a height"))
-      :polygon([low, vec2(high.x, low.y), high, vec2(low.x, high.y)])
+      [:polygon([low, vec2(high.x, low.y), high, vec2(low.x, high.y)])]
     }
-    :disc => :disc(words.point(), words.length("a radius"))
+    :disc => [:disc(words.point(), words.length("a radius"))]
     :ring => {
       width = words.length("a pen width")
-      :ring(words.point(), words.length("a radius"), width)
+      [:ring(words.point(), words.length("a radius"), width)]
     }
-    :polygon => :polygon(words.points(3))
+    :polygon => [:polygon(words.points(3))]
     :line => {
       width = words.length("a pen width")
-      :line(words.points(2), width)
+      [:line(words.points(2), width)]
+    }
+    :text => {
+      height = words.length("a letter height")
+      middle = words.point()
+      text = words.rest()
+      lettering.write(text, middle, height) catch e {
+        fail unexpected("{e.character}", "A to Z, 0 to 9 or one of .,-'!?")
+      }
     }
   }
 }

@@ -11,6 +11,7 @@ const sample = """
     ring #0000ff 2 50 80 10
     polygon #000000 70 10 90 10 90 30
     line #ffffff 2 10 100 30 100 30 120
+    text #ffff00 16 70 140 I I
   draw back
   size 100 150
   paper #808080
@@ -35,6 +36,7 @@ test "each shape lands where it was put" {
     (60.5, 80.0, 0x0000ff),
     (50.0, 80.0, 0x808080),
     (85.0, 15.0, 0x000000),
+    (86.8, 132.0, 0xffff00),
     (30.5, 110.0, 0xffffff),
   ] {
     color = read.artwork[:page(3)].color_at(vec2(x, y), 0.1)
@@ -58,6 +60,7 @@ test "a mistake is reported with its line" {
     ("disc #000000 1 1 -1", "expected a radius from 0 to 100000, but found '-1'"),
     ("disc #000000 1 1 1 1", "expected the end of the line, but found '1'"),
     ("polygon #000000 0 0 1 1", "expected an x from -100000 to 100000, but the line ends"),
+    ("text #000000 5 1 1 A&B", "expected A to Z, 0 to 9 or one of .,-'!?, but found '&'"),
     ("star", "expected a setting, a shape, 'draw' or 'pause', but found 'star'"),
   ]
   for (line, message) in cases {

@@ -32,6 +32,14 @@ pub fn Fields.word(edit self, wanted: Str) -> Text {
   word
 }
 
+// Reads the rest of the line, with one space between its words.
+pub fn Fields.rest(edit self) -> Text {
+  var text = @word("some words")
+  for word in @words[@next..] { text.add(" {word}") }
+  @next = @words.size
+  text
+}
+
 pub fn Fields.finish(self) {
   if @peek() is some(word) { fail unexpected(word, "the end of the line") }
 }
