@@ -7,7 +7,7 @@ import ./model { board }
 import ./motion { Pose }
 import ./spine { Spine, Vec2, overhang, progress }
 
-const elevation = F64(58).to_radians()
+const elevation = F64(65).to_radians()
 const ahead: Vec3 = vec3(0.0, elevation.cos(), -elevation.sin())
 const down: Vec3 = vec3(0.0, -elevation.sin(), -elevation.cos())
 

@@ -2,7 +2,7 @@
 import arrays
 import parallel
 import shading { Rgb }
-import vectors { vec2 }
+import vectors { vec2, vec3 }
 import ./binding { Side }
 import ./book { Book }
 import ./camera { Camera }
@@ -10,6 +10,7 @@ import ./light
 import ./model { Triangle, board }
 import ./motion { Pose }
 import ./raster { Band, Facet }
+import ./shadow { ShadowMap }
 import ./spine { Vec2 }
 import ./surface { Hit }
 
@@ -22,8 +23,17 @@ const sample_order = [4, 1, 3, 5, 7, 0, 2, 6, 8]
 // The rows that one core paints at a time.
 const band_rows = 8
 
+// Shadows are soft, so a larger map would only cost memory.
+const max_shadow_cells = 2048
+
 // `sides` has the side that the camera sees of each triangle.
-type Stage { book: read Book, camera: Camera, triangles: List<Triangle>, sides: List<Side> }
+type Stage {
+  book: read Book,
+  camera: Camera,
+  triangles: List<Triangle>,
+  sides: List<Side>,
+  shadows: ShadowMap,
+}
 
 pub fn ppm(book: Book, pose: Pose, width: Pixels, height: Pixels) -> List<u8> {
   camera = Camera(pose, book.stock, vec2(F64(width), F64(height)))
@@ -37,7 +47,8 @@ pub fn ppm(book: Book, pose: Pose, width: Pixels, height: Pixels) -> List<u8> {
   })
 
   sides = triangles.map(triangle => triangle.side_seen_from(camera.eye))
-  stage = Stage { book, camera, triangles, sides }
+  shadows = ShadowMap(triangles, min(max(width, height), max_shadow_cells))
+  stage = Stage { book, camera, triangles, sides, shadows }
 
   bands = parallel.filled_by(height.ceil_div(band_rows), index => {
     top = index * band_rows
@@ -101,7 +112,8 @@ fn Stage.shade(self, pixel: Vec2, owner: Int?) -> Rgb {
   index = owner else return @shade_table(pixel)
   hit = @hit(pixel, index)
   is_thin = hit.finish is :print(leaf) and not @book.binding.is_cover(leaf)
-  surface.color(@book, hit).times(light.on_book(hit, is_thin))
+  lit = @shadows.lit_share(hit.position, hit.normal, pixel)
+  surface.color(@book, hit).times(light.on_book(hit, is_thin, lit))
 }
 
 fn Stage.shade_table(self, pixel: Vec2) -> Rgb {
@@ -113,7 +125,7 @@ fn Stage.shade_table(self, pixel: Vec2) -> Rgb {
   stock = @book.stock
   from_middle = position.xy() - vec2(0.0, stock.height / 2.0)
   color = surface.table_color(from_middle.scale(1.0 / max(stock.width, stock.height)))
-  color.times(light.on_table())
+  color.times(light.on_table(@shadows.lit_share(position, vec3(0.0, 0.0, 1.0), pixel)))
 }
 
 // Finds where the pixel's ray meets the triangle, by Cramer's rule.

@@ -84,3 +84,18 @@ test "a sheet in the air shows its odd page and then its even page, and neither 
     if found is [red, green, blue] { expect (green - red).cross(blue - red) > 0.0 }
   }
 }
+
+test "an upright leaf shades the page below it" {
+  book = marked_book("back")
+  from = each(0, 3)
+  move = Move.toward(book.binding, from, from + 1)
+  levels = [move.duration_ms() / 2, move.duration_ms()].map(ms => {
+    pose = move.pose(ms)
+    camera = Camera(pose, book.stock, vec2(F64(width), F64(height)))
+    seen = camera.project(vec3(30.0, 160.0, 0.0))
+    pixel = seen.y.to_int_clamped(0, height) * width + seen.x.to_int_clamped(0, width)
+    Int(ppm(book, pose, width, height).last_items(width * height * 3)[3 * pixel])
+  })
+
+  expect levels[0] < 190 and levels[1] > 230
+}
