@@ -22,7 +22,7 @@ pub type Artwork { size: Point, ground: Rgb, marks: List<Mark>, cells: List<List
 // Later marks cover earlier ones.
 pub fn Artwork.new(size: Point, ground: Rgb, take marks: List<Mark>) -> Artwork {
   var cells = List.filled(grid * grid, List<Size>())
-  margin = size.scale(0.5 / F64(grid))
+  margin = size.scale(1.0 / F64(grid))
   for index, mark in marks {
     (low, high) = mark.shape.bounds()
     (left, top) = cell_at(low - margin, size)
@@ -42,7 +42,7 @@ fn cell_at(point: Point, size: Point) -> (Int, Int) {
 
 // `blur` is how much of the page one pixel covers. Edges are smoothed over that width.
 pub fn Artwork.color_at(self, point: Point, blur: F64) -> Rgb {
-  // A mark that's more than half a cell away isn't listed, so no blur may reach further.
+  // A mark that's more than a cell away isn't listed, so no blur may reach further.
   reach = min(blur, min(@size.x, @size.y) / F64(grid))
   (column, row) = cell_at(point, @size)
   var color = @ground
@@ -77,7 +77,9 @@ fn Shape.coverage(self, point: Point, blur: F64) -> F64 {
     :polygon(corners) => {
       closing = distance_to_path(point, [corners[corners.size - 1], corners[0]])
       distance = min(closing, distance_to_path(point, corners))
-      edge_coverage(if encloses(corners, point) { -distance } else { distance }, blur)
+
+      // It fades only outside its edge, or the paper would show where two polygons meet.
+      if encloses(corners, point) { 1.0 } else { max(1.0 - distance / blur, 0.0) }
     }
   }
 }

@@ -19,6 +19,15 @@ test "a polygon may be concave, and may run off the page" {
   expect [20.0, 40.0, 95.0].map(x => ink(:polygon(corners), x, 50.0)) == [0.0, 1.0, 0.0]
 }
 
+test "no paper shows between two polygons that meet" {
+  marks = [0.0, 100.0].map(x => {
+    corners: List<Point> = [vec2(50.0, 0.0), vec2(50.0, 150.0), vec2(x, 75.0)]
+    Mark { shape: :polygon(corners), color: black }
+  })
+
+  expect Artwork(page, white, marks).color_at(vec2(each(49.9, 50.0, 50.1), 75.0), 1.0) == black
+}
+
 test "a line has round ends, may be a dot, and fades if it's thinner than a pixel" {
   (start, end) = (vec2(10.0, 10.0), vec2(50.0, 10.0))
   expect ink(:line([start, end], 4.0), 51.5, 10.0) == 1.0

@@ -1,15 +1,13 @@
 // The color of each material, before any light falls on it.
-import math { tau }
 import shading { Rgb, noise, srgb }
 import ./binding { Side }
-import ./book { Book, ground_color }
+import ./book { Book, Stock, ground_color }
 import ./curl { Vec3 }
 import ./model { Finish, artwork_point }
 import ./spine { Vec2 }
 
 const dark_oak = srgb(0x7a5a3e)
 const light_oak = srgb(0xa5815a)
-const sheets_per_gathering = 4.0
 
 // What the eye finds at one pixel. `normal` is on the eye's side, and `blur` is how many
 // millimeters the pixel covers there.
@@ -19,22 +17,36 @@ pub fn color(book: Book, hit: Hit) -> Rgb {
   match hit.finish {
     :cloth => book.cloth
     :edges => {
-      sheets_in_pixel = hit.blur / book.stock.thickness
-      sheet = stripe(hit.place.x, sheets_in_pixel)
-      gathering = stripe(hit.place.x / sheets_per_gathering, sheets_in_pixel / sheets_per_gathering)
-      book.paper.map(level => level * F32(0.8 - 0.14 * sheet - 0.12 * gathering))
+      shade = 0.84 + streaks(hit.place.x, hit.blur / book.stock.thickness)
+      book.paper.map(level => level * F32(shade))
     }
     :print(leaf) => {
       face = book.binding.face(leaf, hit.side)
-      artwork = book.artwork.get(face) else return ground_color(face, book.paper, book.cloth)
-      artwork.color_at(artwork_point(hit.place, hit.side, book.stock), hit.blur)
+      printed = if book.artwork.get(face) is some(artwork) {
+        artwork.color_at(artwork_point(hit.place, hit.side, book.stock), hit.blur)
+      } else {
+        ground_color(face, book.paper, book.cloth)
+      }
+
+      if book.binding.is_cover(leaf) { return printed }
+      printed.map(level => level * F32(rim_shade(hit, book.stock)))
     }
   }
 }
 
-// A wave that fades out as it gets too fine for the pixels, where it would shimmer.
-fn stripe(cycles: F64, cycles_in_pixel: F64) -> F64 {
-  (tau * cycles.floor_mod(1.0)).cos() * (1.5 - 2.5 * cycles_in_pixel).clamp(0.0, 1.0)
+// A sheet has no thickness of its own, so a darker rim sets it off from the sheet behind.
+fn rim_shade(hit: Hit, stock: Stock) -> F64 {
+  to_edge = min(stock.width - hit.place.x, min(hit.place.y, stock.height - hit.place.y))
+  1.0 - 0.35 * max(1.0 - to_edge / (1.6 * hit.blur), 0.0)
+}
+
+// Sheets lie a little unevenly, singly and in bunches. A streak fades out as it gets too fine for
+// the pixels, where it would shimmer.
+fn streaks(sheet: F64, sheets_in_pixel: F64) -> F64 {
+  [0.5, 1.5, 4.0, 12.0].sum(bunch => {
+    strength = (2.0 - 1.5 * sheets_in_pixel / bunch).clamp(0.0, 1.0)
+    0.2 * strength * (F64(noise(shading.vec2(F32(sheet / bunch), F32(bunch)))) - 0.5)
+  })
 }
 
 // `point` is measured from the middle of the book, in lengths of the page's longer side.
