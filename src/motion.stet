@@ -9,6 +9,10 @@ const riffle_ms = 2000
 const min_riffle_gap_ms = 30
 const max_riffle_gap_ms = 170
 
+// Evenly spaced sheets that are closer than this would seem to stand still or run backward at
+// common frame rates, as a wheel's spokes do on film.
+const min_even_gap_ms = 100
+
 pub table Gait | flight_ms: Int {
   cover        | 1500
   single       | 1100
@@ -49,7 +53,7 @@ pub fn Pose.flat(binding: Binding, opening: Int) -> Pose {
   Pose { binding, left: opening, right: binding.leaves() - opening }
 }
 
-// A run of leaves that turn the same way, each starting `gap_ms` after the one before.
+// A run of leaves that turn the same way, each starting about `gap_ms` after the one before.
 pub type Move {
   pub readonly binding: Binding,
   pub readonly from: Size,
@@ -87,15 +91,24 @@ pub fn Move.count(self) -> Int { (@to - @from).abs() }
 pub fn Move.duration_ms(self) -> Int {
   claim result > 0
 
-  (@count() - 1) * @gap_ms + @gait.flight_ms
+  @release_ms(@count() - 1) + @gait.flight_ms
+}
+
+// When a leaf lifts, counting from 0 for the first to go.
+fn Move.release_ms(self, nth: Size) -> Int {
+  claim nth * @gap_ms <= result < (nth + 1) * @gap_ms
+  claim if nth == 0 { result == 0 }
+
+  if @gap_ms >= min_even_gap_ms { return nth * @gap_ms }
+  nth * @gap_ms + (nth * nth * nth * 7 % 23) * @gap_ms / 23
 }
 
 // How far to the left a leaf would be if the stacks didn't stop it.
 fn Move.turned(self, leaf: Int, at_ms: Int) -> Int {
   if @from < @to {
-    at_ms - (leaf - @from) * @gap_ms
+    at_ms - @release_ms(leaf - @from)
   } else {
-    @gait.flight_ms - at_ms + (@from - 1 - leaf) * @gap_ms
+    @gait.flight_ms - at_ms + @release_ms(@from - 1 - leaf)
   }
 }
 
@@ -112,6 +125,7 @@ pub fn Move.pose(self, at_ms: Int) -> Pose {
   end = max(@from, @to)
   var left = min(@from, @to)
   while left < end and @turned(left, at_ms) >= @gait.flight_ms {
+    invariant if at_ms <= 0 and @from < @to { left == @from }
     invariant if at_ms >= @duration_ms() and @to < @from { left == @to }
 
     left += 1
@@ -119,6 +133,11 @@ pub fn Move.pose(self, at_ms: Int) -> Pose {
 
   var air = List<Flight>(), leaf = left
   while leaf < end and @turned(leaf, at_ms) > 0 {
+    invariant left + air.size == leaf and left <= leaf <= end
+    invariant every i in 1..air.size { air[i - 1].turned > air[i].turned }
+    invariant if leaf > left { air[air.size - 1].turned == @turned(leaf - 1, at_ms) }
+
+    prove if leaf > left { @turned(leaf - 1, at_ms) > @turned(leaf, at_ms) }
     air.push(Flight { leaf, turned: @turned(leaf, at_ms) })
     leaf += 1
   }

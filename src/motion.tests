@@ -39,3 +39,12 @@ test "no leaf jumps or goes the wrong way" {
     }
   }
 }
+
+// At 24 frames a second, 48 sheets take about one frame each.
+test "a quick riffle doesn't look the same from one frame to the next" {
+  move = Move.toward(Binding { pages: 96 }, 1, 49)
+  fans = List.filled_by(24, frame => move.pose(700 + frame * 1000 / 24).air.map(f => f.turned))
+  for frame in 1..fans.size {
+    expect fans[frame].any(now => fans[frame - 1].all(before => (now - before).abs() > 10))
+  }
+}
