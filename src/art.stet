@@ -14,39 +14,49 @@ pub type Shape =
 
 pub data Mark { shape: Shape, color: Rgb }
 
-// The page is divided into this many cells each way, and each lists the marks that come near it.
-const grid = 24
+const max_grid = 24
 
-pub type Artwork { size: Point, ground: Rgb, marks: List<Mark>, cells: List<List<Size>> }
+type Grid = Int where 1 <= it <= max_grid
+
+// The page is divided into `grid` cells each way, and each lists the marks that come near it.
+pub type Artwork {
+  size: Point,
+  ground: Rgb,
+  marks: List<Mark>,
+  grid: Grid,
+  cells: List<List<Size>>,
+}
 
 // Later marks cover earlier ones.
 pub fn Artwork.new(size: Point, ground: Rgb, take marks: List<Mark>) -> Artwork {
+  // A fine grid on every sparse page of a long book would take gigabytes.
+  grid = min(marks.size / 2 + 1, max_grid)
   var cells = List.filled(grid * grid, List<Size>())
-  margin = size.scale(1.0 / F64(grid))
+  margin = size.scale(1.0 / F64(max_grid))
   for index, mark in marks {
     (low, high) = mark.shape.bounds()
-    (left, top) = cell_at(low - margin, size)
-    (right, bottom) = cell_at(high + margin, size)
+    (left, top) = cell_at(low - margin, size, grid)
+    (right, bottom) = cell_at(high + margin, size, grid)
     for row in top..=bottom {
       for column in left..=right { cells[row * grid + column].push(index) }
     }
   }
 
-  Artwork { size, ground, marks, cells }
+  Artwork { size, ground, marks, grid, cells }
 }
 
-fn cell_at(point: Point, size: Point) -> (Int, Int) {
+fn cell_at(point: Point, size: Point, grid: Grid) -> (Int, Int) {
   cell = point.over(size).scale(F64(grid))
   (cell.x.to_int_clamped(0, grid - 1), cell.y.to_int_clamped(0, grid - 1))
 }
 
 // `blur` is how much of the page one pixel covers. Edges are smoothed over that width.
 pub fn Artwork.color_at(self, point: Point, blur: F64) -> Rgb {
-  // A mark that's more than a cell away isn't listed, so no blur may reach further.
-  reach = min(blur, min(@size.x, @size.y) / F64(grid))
-  (column, row) = cell_at(point, @size)
+  // A mark that's beyond its margin isn't listed, so no blur may reach further.
+  reach = min(blur, min(@size.x, @size.y) / F64(max_grid))
+  (column, row) = cell_at(point, @size, @grid)
   var color = @ground
-  for index in @cells[row * grid + column] {
+  for index in @cells[row * @grid + column] {
     mark = @marks[index]
     color = color.mix(mark.color, F32(mark.shape.coverage(point, reach)))
   }

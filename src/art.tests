@@ -42,7 +42,7 @@ test "a later mark covers an earlier one" {
   expect artwork.color_at(vec2(50.0, 50.0), 0.1) == gray(0.5)
 }
 
-test "the cells hide no part of a shape" (a: (u8, u8), b: (u8, u8), width: u8, y: u8) {
+test "the cells hide no part of a shape" (a: (u8, u8), b: (u8, u8), width: u8, y: u8, filler: u8) {
   start = vec2(F64(a.0) - 50.0, F64(a.1) - 50.0)
   end = vec2(F64(b.0), F64(b.1))
   for shape in [
@@ -51,7 +51,9 @@ test "the cells hide no part of a shape" (a: (u8, u8), b: (u8, u8), width: u8, y
     :line([start, end], F64(width)),
     :polygon([start, end, vec2(F64(width), 75.0)]),
   ] {
-    artwork = Artwork(page, black, [Mark { shape, color: white }])
+    // The marks below it are black, and only make the grid finer.
+    below = List.filled(Int(filler), Mark { shape, color: black })
+    artwork = Artwork(page, black, below + [Mark { shape, color: white }])
     for x in 0..100 {
       point = vec2(F64(x), F64(y % 150))
       expect artwork.color_at(point, 4.0).r == F32(shape.coverage(point, 4.0))
