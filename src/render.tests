@@ -99,3 +99,25 @@ test "an upright leaf shades the page below it" {
 
   expect levels[0] < 190 and levels[1] > 230
 }
+
+// The two are a hair apart then, so a coarse facet would let the lower one through.
+test "a sheet that has just lifted, or nearly landed, hides the page below it" {
+  (pages, thickness) = each((8, 0.01), (600, 0.15), (4000, 0.01))
+  sheet = pages / 4
+  book = book_file.parse("""
+    pages {pages}
+    thickness {thickness}
+    stiffness 1
+    pause 1 1
+    draw {2 * sheet - 2}
+      rect {Ink.green.hex} 0 20 148 170
+    draw {2 * sheet + 1}
+      rect {Ink.red.hex} 0 20 148 170
+    """)
+  move = Move.toward(book.binding, sheet, sheet + 1)
+  margin = each(1, 10, 30)
+  for (ms, hidden, shown) in [(margin, Ink.red, Ink.green), (1100 - margin, Ink.green, Ink.red)] {
+    picture = ppm(book, move.pose(ms), width, height)
+    expect find(picture, hidden) is none and find(picture, shown) is not none
+  }
+}
