@@ -13,3 +13,18 @@
 4. Each page that I asked for lies flat for its full pause, in the order that I asked.
 5. Paper doesn't stretch, and never passes through another sheet or a stack.
 6. A cover doesn't bend, and moves only while no other leaf does.
+
+## Other rules
+- An odd count of pages leaves a blank last side, which can't be drawn on or paused on.
+- A pause is rounded up to whole frames, and lasts from 0.001 seconds to a day. Two in a row at the
+  same opening add up.
+- A book needs at least one pause. A setting, or a face's `draw`, may be given only once.
+- Stiffness changes how far paper curls, and not how long a turn takes.
+- A book curls less the thicker it is, and not at all once it's as thick as its pages are wide.
+- A riffle releases its sheets over about two seconds, but on average at least 30 ms and at most
+  170 ms apart. A quick one releases them unevenly.
+- Covers are 2.5 mm thick, and stand out 3 mm beyond the pages. Their artwork is the size of a page.
+- Shapes are cut off at the edge of the page. A rectangle or a polygon is drawn half a pixel larger,
+  so that no paper shows between two that meet.
+- After saving a whole film, `render` removes the folder's files that are named as later frames
+  would be. It touches no other file, and with `--frame` it removes nothing.

@@ -1,3 +1,64 @@
 # Turning the Pages
 
-Animates a book of drawn pages being opened, leafed through and riffled.
+Animates a book of drawn pages being opened, leafed through and riffled, and saves the film as
+shaded PPM frames. Each sheet curls around a moving cone and casts a soft shadow, the covers stay
+stiff, and the spine rolls over as one stack grows and the other shrinks.
+
+    stet build -o tmp/turning-pages
+    tmp/turning-pages plan examples/voyage.book
+    tmp/turning-pages render examples/voyage.book tmp/film
+    tmp/turning-pages render examples/voyage.book tmp/still --frame 195 --width 1600 --height 1200
+
+`plan` lists the moves and pauses with their frames. `render` saves frame-00001.ppm and so on, at
+800 by 600 and 24 a second unless you give `--width`, `--height` or `--fps`. A frame of that size
+takes 1.4 MB, so the example's 462 take 665 MB. A whole film replaces any earlier one in its folder.
+The exit code is 2 for a bad book or option, and 3 if the output can't be written.
+
+## A book file
+
+    pages 12          // This has to come before any pause or draw.
+    stiffness 3
+    pause 1 1.5       // Lie open at page 1 for a second and a half.
+    pause 11 2
+    pause back 1
+
+    draw 1
+      disc #f2b63c 74 80 30
+      text #1f4463 10 74 150 Hello
+
+The film begins with the book closed, and visits the pauses in order, forward or back. Up to three
+sheets are turned one at a time, and more are riffled.
+
+| Line | Meaning |
+|-|-|
+| `pages N` | 1 to 100000. Page 1 is on the right, and pages that aren't drawn are blank |
+| `size WIDTH HEIGHT` | of a page, 10 to 2000, and 148 210 by default |
+| `thickness T` | of a sheet, 0.01 to 5, and 0.2 by default |
+| `stiffness S` | from 1 for tissue to 10 for card, and 4 by default |
+| `paper COLOR`, `cloth COLOR` | of the pages, and of the covers |
+| `pause FACE SECONDS` | a FACE is a page number, `front`, `inside-front`, `inside-back` or `back` |
+| `draw FACE` | the shapes that follow go on this face, with later ones on top |
+| `rect COLOR X Y WIDTH HEIGHT` | |
+| `disc COLOR X Y RADIUS` | |
+| `ring COLOR PEN X Y RADIUS` | PEN is the width of the stroke |
+| `line COLOR PEN X Y X Y …` | |
+| `polygon COLOR X Y X Y X Y …` | |
+| `text COLOR HEIGHT X Y WORDS` | in capitals, digits and `.,-'!?`, centered on X with its baseline at Y |
+
+Lengths are in millimeters, from the top left corner of the page as it's read. A color is `#rrggbb`.
+
+## What's proved
+These are about the timeline, which says where each leaf is in each frame.
+- Every sheet has its own two consecutive pages, and no page is on two faces.
+- The leaves on the left, in the air and on the right add up to the book. Those in the air are the
+  ones between the stacks, and none overtakes another. A cover is only ever in the air alone.
+- Each pause gets its own run of frames, in the order asked, that lasts at least as long as asked.
+  In all of those frames nothing is in the air, and the page is on top of a stack.
+
+## What's only tested
+- That the pictures follow the timeline: the right artwork is on each side, and is never mirrored.
+- That paper doesn't stretch, jump or pass through its neighbor, and that covers don't bend.
+- The choice between turns and riffles, the stacks' thickness, the shadows, reading the book file and
+  saving the frames.
+
+Indexes and arithmetic that aren't proved safe are checked at run time.
