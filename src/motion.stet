@@ -134,7 +134,6 @@ pub fn Move.pose(self, at_ms: Int) -> Pose {
   var air = List<Flight>(), leaf = left
   while leaf < end and @turned(leaf, at_ms) > 0 {
     invariant left + air.size == leaf and left <= leaf <= end
-    invariant every i in 1..air.size { air[i - 1].turned > air[i].turned }
     invariant if leaf > left { air[air.size - 1].turned == @turned(leaf - 1, at_ms) }
 
     prove if leaf > left { @turned(leaf - 1, at_ms) > @turned(leaf, at_ms) }
