@@ -31,7 +31,7 @@ draw inside-front
   text #1f4463 7 72 110 libris
 
 draw 1
-  text #1f4463 10 78 60 A day at sea
+  text #1f4463 8 78 60 A day at sea
   line #d9593d 1.2 50 72 106 72
   text #555555 5 78 86 In fifteen hours
   disc #f2b63c 78 132 20
