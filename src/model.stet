@@ -1,5 +1,4 @@
 // Builds the whole book out of triangles, for one pose.
-import arrays
 import math { pi }
 import vectors { vec2, vec3 }
 import ./binding { Side }
@@ -31,6 +30,11 @@ pub data Triangle { corners: [Corner; 3], finish: Finish }
 pub fn Triangle.normal(self) -> Vec3 {
   [a, b, c] = @corners
   (b.position - a.position).cross(c.position - a.position)
+}
+
+pub fn Triangle.projected(self, project: fn(Vec3) -> Vec3) -> [Vec3; 3] {
+  [a, b, c] = @corners
+  [project(a.position), project(b.position), project(c.position)]
 }
 
 pub fn Triangle.side_seen_from(self, eye: Vec3) -> Side {
@@ -184,13 +188,10 @@ fn Builder.add_cloth(edit self, outline: [Vec2], center: Vec2) {
     })
 
     for y in ends {
-      corners = arrays.map([center, a, b], point => Corner {
-        position: in_space(point, y),
-        normal: vec3(0.0, 1.0, 0.0),
-        place,
-      })
-
-      @triangles.push(Triangle { corners, finish: :cloth })
+      hub = Corner { position: in_space(center, y), normal: vec3(0.0, 1.0, 0.0), place }
+      start = Corner { ..hub, position: in_space(a, y) }
+      end = Corner { ..hub, position: in_space(b, y) }
+      @triangles.push(Triangle { corners: [hub, start, end], finish: :cloth })
     }
   }
 }

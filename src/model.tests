@@ -43,7 +43,8 @@ test "no part of a page is mirrored, from whichever side it's seen" (now: Instan
     if triangle.finish is not :print(_) or triangle.normal().length() < 1e-9 { continue }
     for toward_eye in [triangle.normal(), -triangle.normal()] {
       side = triangle.side_seen_from(triangle.corners[0].position + toward_eye)
-      [a, b, c] = arrays.map(triangle.corners, corner => artwork_point(corner.place, side, stock))
+      [a, b, c] = triangle.corners.map(corner => artwork_point(corner.place, side, stock))
+        else panic("a triangle has three corners")
       looks_clockwise = triangle.normal().dot(toward_eye) < 0.0
       expect ((b - a).cross(c - a) > 0.0) == looks_clockwise
     }

@@ -1,5 +1,4 @@
 // Paints one pose as a PPM picture.
-import arrays
 import parallel
 import shading { Rgb }
 import vectors { vec2, vec3 }
@@ -39,9 +38,7 @@ pub fn ppm(book: Book, pose: Pose, width: Pixels, height: Pixels) -> List<u8> {
   camera = Camera(pose, book.stock, vec2(F64(width), F64(height)))
   triangles = model.build(pose, book.stock)
   facets = triangles.map(triangle => {
-    [a, b, c] = arrays.map(triangle.corners, corner => {
-      camera.project(corner.position).scale(F64(fineness))
-    })
+    [a, b, c] = triangle.projected(point => camera.project(point).scale(F64(fineness)))
 
     Facet(a, b, c)
   })
@@ -65,9 +62,11 @@ fn Stage.paint_rows(self, facets: [Facet], width: Size, top: Size, rows: Size) -
   var bytes = List<u8>()
   for row in 0..rows {
     for column in 0..width {
-      owners = arrays.map(sample_order, sample => {
-        band.owner(column * fineness + sample % fineness, row * fineness + sample / fineness)
-      })
+      var owners: [Int?; 9] = [none; 9]
+      for i, sample in sample_order {
+        owners[i] =
+          band.owner(column * fineness + sample % fineness, row * fineness + sample / fineness)
+      }
 
       color = @pixel_color(vec2(F64(column), F64(top + row)), owners).to_srgb()
       for level in [color.r, color.g, color.b] {

@@ -1,6 +1,5 @@
 // Soft shadows. A map holds what the lamp sees first, and a point is shaded by the part of the map
 // around it that's nearer to the lamp. The further off that is, the wider the shadow's edge.
-import arrays
 import math { pi, tau }
 import vectors { vec2, vec3 }
 import ./curl { Vec3 }
@@ -40,8 +39,7 @@ fn from_lamp(point: Vec3) -> Vec3 {
 pub fn ShadowMap.new(triangles: [Triangle], cells: Size) -> ShadowMap {
   require not triangles.is_empty()
 
-  seen =
-    triangles.map(triangle => arrays.map(triangle.corners, corner => from_lamp(corner.position)))
+  seen = triangles.map(triangle => triangle.projected(from_lamp))
   var low = seen[0][0], high = seen[0][0]
   for corners in seen {
     for corner in corners { (low, high) = (low.min(corner), high.max(corner)) }
@@ -50,8 +48,8 @@ pub fn ShadowMap.new(triangles: [Triangle], cells: Size) -> ShadowMap {
   origin = vec3(low.x, low.y, high.z)
   scale = F64(cells) / max(high.x - low.x, high.y - low.y)
   facets = seen.map(corners => {
-    [a, b, c] = arrays.map(corners, corner => (corner - origin).scale(scale))
-    Facet(a, b, c)
+    [a, b, c] = corners
+    Facet((a - origin).scale(scale), (b - origin).scale(scale), (c - origin).scale(scale))
   })
 
   ShadowMap { band: Band(facets, cells, 0, cells), cells, origin, scale }

@@ -2,12 +2,13 @@ import ./model { Corner }
 
 const up: Vec3 = vec3(0.0, 0.0, 1.0)
 
+fn corner(x: F64, y: F64, z: F64) -> Corner {
+  Corner { position: vec3(x, y, z), normal: up, place: vec2(x, y) }
+}
+
 // A level triangle, with an edge along the y axis.
 fn awning(height: F64) -> Triangle {
-  corners = arrays.map([vec2(0.0, -100.0), vec2(100.0, 0.0), vec2(0.0, 100.0)], place => {
-    Corner { position: Vec3.of(place, height), normal: up, place }
-  })
-
+  corners = [corner(0.0, -100.0, height), corner(100.0, 0.0, height), corner(0.0, 100.0, height)]
   Triangle { corners, finish: :cloth }
 }
 
