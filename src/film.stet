@@ -20,8 +20,17 @@ pub type Film {
 }
   claim every leg in @legs { leg.opening <= @binding.leaves() and leg.arrival < leg.end }
   claim every leg in @legs {
-    every scene in leg.scenes { scene.move.binding == @binding }
+    every scene in leg.scenes { scene.move.binding == @binding and scene.fits_its_move(@fps) }
   }
+
+  // No move goes the wrong way, or past the pause that it leads to.
+  claim every leg in @legs {
+    every scene in leg.scenes { scene.move.heads_for(leg.opening) }
+  }
+
+  // The book is closed in frame 0, and each leg takes up where and when the one before it ended.
+  claim if @legs.size > 0 { @legs[0].continues(0, 0) }
+  claim every i in 1..@legs.size { @legs[i].continues(@legs[i - 1].opening, @legs[i - 1].end) }
 
   // The pauses come in order, and don't overlap.
   claim every later in 0..@legs.size {
@@ -31,19 +40,49 @@ pub type Film {
 // This rounds up, so that nothing is cut short.
 fn frames_for(ms: Int, fps: FrameRate) -> Int { (ms * fps).ceil_div(1000) }
 
+// Whether these are the fewest frames that last this long.
+spec fn just_covers(frames: Int, ms: Int, fps: Int) -> Bool {
+  (frames - 1) * 1000 < ms * fps <= frames * 1000
+}
+
+spec fn Scene.fits_its_move(self, fps: Int) -> Bool {
+  @start < @end and just_covers(@end - @start, @move.duration_ms(), fps)
+}
+
 spec fn Leg.fulfills(self, pause: Pause, binding: Binding, fps: Int) -> Bool {
-  binding.shows(@opening, pause.face) and (@end - @arrival) * 1000 >= pause.ms * fps
+  binding.shows(@opening, pause.face) and just_covers(@end - @arrival, pause.ms, fps)
+}
+
+// Whether the scenes lead from one opening and frame to another, each starting where and when the
+// one before it ended.
+spec fn leads(scenes: [Scene], from: Int, start: Int, to: Int, end: Int) -> Bool {
+  if scenes.size == 0 { return from == to and start == end }
+  scenes[0].move.from == from
+    and scenes[0].start == start
+    and scenes[scenes.size - 1].move.to == to
+    and scenes[scenes.size - 1].end == end
+    and every i in 1..scenes.size {
+      scenes[i].move.from == scenes[i - 1].move.to and scenes[i].start == scenes[i - 1].end
+    }
+}
+
+spec fn Leg.continues(self, from: Int, start: Int) -> Bool {
+  leads(@scenes, from, start, @opening, @arrival)
 }
 
 fn plan_leg(binding: Binding, from: Size, start: Size, pause: Pause, fps: FrameRate) -> Leg {
   require from <= binding.leaves(), binding.has(pause.face)
   claim result.fulfills(pause, binding, fps)
   claim result.opening <= binding.leaves() and start <= result.arrival < result.end
-  claim every scene in result.scenes { scene.move.binding == binding }
+  claim every scene in result.scenes { scene.move.binding == binding and scene.fits_its_move(fps) }
+  claim every scene in result.scenes { scene.move.heads_for(result.opening) }
+  claim result.continues(from, start)
 
   goal = binding.opening_for(pause.face)
   var scenes = List<Scene>(), opening = from, frame = start
   while opening != goal {
+    invariant leads(scenes, from, start, opening, frame)
+
     move = Move.toward(binding, opening, goal)
     end = frame + frames_for(move.duration_ms(), fps)
     scenes.push(Scene { move, start: frame, end })
@@ -59,11 +98,13 @@ pub fn Film.plan(binding: Binding, pauses: [Pause], fps: FrameRate) -> Film {
   require pauses.all(pause => binding.has(pause.face))
   claim result.binding == binding and result.fps == fps and result.legs.size == pauses.size
 
-  // Each pause gets an opening that shows its page, for at least the time that was asked.
+  // Each pause gets an opening that shows its page, for the time that was asked, rounded up.
   claim every i in 0..pauses.size { result.legs[i].fulfills(pauses[i], binding, fps) }
 
   var legs = List<Leg>(), opening: Size = 0, frame: Size = 0
   for pause in pauses {
+    invariant opening == (legs.last()?.opening else 0) and frame == (legs.last()?.end else 0)
+
     leg = plan_leg(binding, opening, frame, pause, fps)
     opening = leg.opening
     frame = leg.end
@@ -75,6 +116,7 @@ pub fn Film.plan(binding: Binding, pauses: [Pause], fps: FrameRate) -> Film {
 
 pub fn Film.frames(self) -> Size {
   claim every leg in @legs { leg.end <= result }
+  claim result == 0 or any leg in @legs { leg.end == result }
 
   @legs.last()?.end else 0
 }

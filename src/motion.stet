@@ -65,11 +65,13 @@ pub type Move {
   claim 0 < @gap_ms <= @gait.flight_ms
   claim if min(@from, @to) == 0 or max(@from, @to) == @binding.leaves() { @count() == 1 }
 
+pub spec fn Move.heads_for(self, goal: Int) -> Bool { @from < @to <= goal or goal <= @to < @from }
+
 // Returns the first move on the way to an opening. It stops short if there's a cover to turn.
 pub fn Move.toward(binding: Binding, from: Int, goal: Int) -> Move {
   require 0 <= from <= binding.leaves(), 0 <= goal <= binding.leaves(), from != goal
   claim result.binding == binding and result.from == from
-  claim from < result.to <= goal or goal <= result.to < from
+  claim result.heads_for(goal)
 
   (next, first_leaf) = if from < goal { (from + 1, from) } else { (from - 1, from - 1) }
   if binding.is_cover(first_leaf) {
