@@ -32,9 +32,10 @@ pub type Film {
   claim if @legs.size > 0 { @legs[0].continues(0, 0) }
   claim every i in 1..@legs.size { @legs[i].continues(@legs[i - 1].opening, @legs[i - 1].end) }
 
-  // The pauses come in order, and don't overlap.
+  // The scenes and the pauses come in order, and don't overlap.
+  claim every leg in @legs { in_order(leg.scenes, leg.start(), leg.arrival) }
   claim every later in 0..@legs.size {
-    every earlier in 0..later { @legs[earlier].end <= @legs[later].arrival }
+    every earlier in 0..later { @legs[earlier].end <= @legs[later].start() }
   }
 
 // This rounds up, so that nothing is cut short.
@@ -66,6 +67,18 @@ spec fn leads(scenes: [Scene], from: Int, start: Int, to: Int, end: Int) -> Bool
     }
 }
 
+spec fn in_order(scenes: [Scene], start: Int, end: Int) -> Bool {
+  start <= end and every later in 0..scenes.size {
+    start <= scenes[later].start
+      and scenes[later].end <= end
+      and every earlier in 0..later { scenes[earlier].end <= scenes[later].start }
+  }
+}
+
+spec fn Leg.start(self) -> Int {
+  if @scenes.size == 0 { @arrival } else { @scenes[0].start }
+}
+
 spec fn Leg.continues(self, from: Int, start: Int) -> Bool {
   leads(@scenes, from, start, @opening, @arrival)
 }
@@ -76,12 +89,12 @@ fn plan_leg(binding: Binding, from: Size, start: Size, pause: Pause, fps: FrameR
   claim result.opening <= binding.leaves() and start <= result.arrival < result.end
   claim every scene in result.scenes { scene.move.binding == binding and scene.fits_its_move(fps) }
   claim every scene in result.scenes { scene.move.heads_for(result.opening) }
-  claim result.continues(from, start)
+  claim result.continues(from, start) and in_order(result.scenes, start, result.arrival)
 
   goal = binding.opening_for(pause.face)
   var scenes = List<Scene>(), opening = from, frame = start
   while opening != goal {
-    invariant leads(scenes, from, start, opening, frame)
+    invariant leads(scenes, from, start, opening, frame) and in_order(scenes, start, frame)
 
     move = Move.toward(binding, opening, goal)
     end = frame + frames_for(move.duration_ms(), fps)
@@ -123,6 +136,7 @@ pub fn Film.frames(self) -> Size {
 
 pub fn Film.pose(self, frame: Size) -> Pose {
   require frame < @frames()
+  claim never panics
   claim result.binding == @binding
 
   // In every frame of a pause, the book lies flat at that pause's opening.
@@ -130,9 +144,24 @@ pub fn Film.pose(self, frame: Size) -> Pose {
     if leg.arrival <= frame < leg.end { result.air.is_empty() and result.left == leg.opening }
   }
 
+  // In every frame of a scene, the book is as far through that move as the clock says.
+  claim every leg in @legs {
+    every scene in leg.scenes {
+      if scene.start <= frame < scene.end {
+        result == scene.move.pose((frame - scene.start) * 1000 / @fps)
+      }
+    }
+  }
+
+  // No frame is outside both.
+  claim any leg in @legs {
+    leg.arrival <= frame < leg.end or any scene in leg.scenes { scene.start <= frame < scene.end }
+  }
+
   leg = @legs.first_where(each => frame < each.end) else panic("the last leg ends the film")
   if frame >= leg.arrival { return Pose.flat(@binding, leg.opening) }
 
   scene = leg.scenes.first_where(each => frame < each.end) else panic("a scene ends at the arrival")
+  prove 0 <= (frame - scene.start) * 1000 < scene.move.duration_ms() * @fps
   scene.move.pose((frame - scene.start) * 1000 / @fps)
 }

@@ -1,5 +1,5 @@
 // Where each leaf is, at each moment of a move from one opening to another.
-import ./binding { Binding }
+import ./binding { Binding, max_pages }
 
 // Further than this, a reader riffles.
 const max_single_turns = 3
@@ -91,13 +91,14 @@ pub fn Move.toward(binding: Binding, from: Int, goal: Int) -> Move {
 pub fn Move.count(self) -> Int { (@to - @from).abs() }
 
 pub fn Move.duration_ms(self) -> Int {
-  claim result > 0
+  claim 0 < result <= @count() * @gap_ms + @gait.flight_ms
 
   @release_ms(@count() - 1) + @gait.flight_ms
 }
 
 // When a leaf lifts, counting from 0 for the first to go.
 fn Move.release_ms(self, nth: Size) -> Int {
+  require nth <= max_pages
   claim nth * @gap_ms <= result < (nth + 1) * @gap_ms
   claim if nth == 0 { result == 0 }
 
