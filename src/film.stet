@@ -1,4 +1,6 @@
 // The timeline: which moves lead to each pause, and how the book stands in each frame.
+part proofs/film
+
 import ./binding { Binding, Face }
 import ./motion { Move, Pose }
 
@@ -137,6 +139,7 @@ pub fn Film.frames(self) -> Size {
 pub fn Film.pose(self, frame: Size) -> Pose {
   require frame < @frames()
   claim never panics
+  claim terminates
   claim result.binding == @binding
 
   // In every frame of a pause, the book lies flat at that pause's opening.
@@ -162,6 +165,28 @@ pub fn Film.pose(self, frame: Size) -> Pose {
   if frame >= leg.arrival { return Pose.flat(@binding, leg.opening) }
 
   scene = leg.scenes.first_where(each => frame < each.end) else panic("a scene ends at the arrival")
-  prove 0 <= (frame - scene.start) * 1000 < scene.move.duration_ms() * @fps
+  prove scene.start <= frame
+  prove scene.move.duration_ms() <= 100_000_000
+  prove (frame - scene.start) * 1000 < 240 * 100_000_000
   scene.move.pose((frame - scene.start) * 1000 / @fps)
+}
+
+pub proof fn the_film_starts_closed(film: Film) {
+  require film.frames() > 0
+  claim film.pose(0).left == 0 and film.pose(0).air.is_empty()
+}
+
+// This knows nothing of scenes or legs, so it also holds where two of them meet. At one frame a
+// second, a riffled sheet's whole flight can fall between two frames.
+pub proof fn no_leaf_changes_stacks_unseen(film: Film, frame: Size) {
+  require film.fps >= 2, frame + 1 < film.frames()
+  claim film.pose(frame).runs_into(film.pose(frame + 1))
+
+  index = film.legs.find_where(each => frame < each.end) else return
+  leg = film.legs[index]
+  if frame >= leg.arrival {
+    if frame + 1 == leg.end { still_after_pause(film, index) }
+  } else if leg.scenes.find_where(each => frame < each.end) is some(nth) {
+    scene_runs_on(film, index, nth, frame)
+  }
 }

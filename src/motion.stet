@@ -13,6 +13,9 @@ const max_riffle_gap_ms = 170
 // common frame rates, as a wheel's spokes do on film.
 const min_even_gap_ms = 100
 
+// A time since a move began. The range is far wider than any move, and only rules out overflow.
+pub type ClockMs = Int where -(1 << 40) <= it <= 1 << 40
+
 pub table Gait | flight_ms: Int {
   cover        | 1500
   single       | 1100
@@ -46,6 +49,17 @@ pub type Pose {
   claim every i in 0..@air.size {
     if @binding.is_cover(@air[i].leaf) { @air.size == 1 }
   }
+
+// What `Flight.turned` is for a leaf in the air, extended to those on the stacks.
+pub spec fn Pose.position(self, leaf: Int) -> Int {
+  if leaf < @left { return @gait.flight_ms }
+  if leaf < @left + @air.size { @air[leaf - @left].turned } else { 0 }
+}
+
+// Whether no leaf is on one stack in this pose, and on the other stack in the next.
+pub spec fn Pose.runs_into(self, next: Pose) -> Bool {
+  next.left <= @left + @air.size and @left <= next.left + next.air.size
+}
 
 pub fn Pose.flat(binding: Binding, opening: Int) -> Pose {
   require 0 <= opening <= binding.leaves()
@@ -107,7 +121,7 @@ fn Move.release_ms(self, nth: Size) -> Int {
 }
 
 // How far to the left a leaf would be if the stacks didn't stop it.
-fn Move.turned(self, leaf: Int, at_ms: Int) -> Int {
+fn Move.turned(self, leaf: Int, at_ms: ClockMs) -> Int {
   if @from < @to {
     at_ms - @release_ms(leaf - @from)
   } else {
@@ -115,7 +129,14 @@ fn Move.turned(self, leaf: Int, at_ms: Int) -> Int {
   }
 }
 
-pub fn Move.pose(self, at_ms: Int) -> Pose {
+proof fn leaves_keep_their_order(move: Move, a: Int, b: Int, at_ms: ClockMs) {
+  require min(move.from, move.to) <= a <= b < max(move.from, move.to)
+  claim if a < b { move.turned(a, at_ms) > move.turned(b, at_ms) }
+}
+
+pub fn Move.pose(self, at_ms: ClockMs) -> Pose {
+  claim never panics
+  claim terminates
   claim result.binding == @binding
 
   // Only the move's own leaves ever leave their stacks.
@@ -125,9 +146,16 @@ pub fn Move.pose(self, at_ms: Int) -> Pose {
   claim if at_ms <= 0 { result.left == @from and result.air.is_empty() }
   claim if at_ms >= @duration_ms() { result.left == @to and result.air.is_empty() }
 
+  // Each of them is as far along as the time since its release.
+  claim result.gait == @gait and result.is_forward == (@from < @to)
+  claim every leaf in min(@from, @to)..max(@from, @to) {
+    result.position(leaf) == @turned(leaf, at_ms).clamp(0, @gait.flight_ms)
+  }
+
   end = max(@from, @to)
   var left = min(@from, @to)
   while left < end and @turned(left, at_ms) >= @gait.flight_ms {
+    invariant every landed in min(@from, @to)..left { @turned(landed, at_ms) >= @gait.flight_ms }
     invariant if at_ms <= 0 and @from < @to { left == @from }
     invariant if at_ms >= @duration_ms() and @to < @from { left == @to }
 
@@ -137,13 +165,37 @@ pub fn Move.pose(self, at_ms: Int) -> Pose {
   var air = List<Flight>(), leaf = left
   while leaf < end and @turned(leaf, at_ms) > 0 {
     invariant left + air.size == leaf and left <= leaf <= end
-    invariant if leaf > left { air[air.size - 1].turned == @turned(leaf - 1, at_ms) }
+    invariant every i in 0..air.size { air[i].turned == @turned(left + i, at_ms) }
 
-    prove if leaf > left { @turned(leaf - 1, at_ms) > @turned(leaf, at_ms) }
+    prove if leaf > left { @turned(leaf - 1, at_ms) > @turned(leaf, at_ms) } by {
+      leaves_keep_their_order(self, leaf - 1, leaf, at_ms)
+    }
+
     air.push(Flight { leaf, turned: @turned(leaf, at_ms) })
     leaf += 1
   }
 
+  prove every waiting in leaf..end { @turned(waiting, at_ms) <= 0 } by {
+    leaves_keep_their_order(self, leaf, waiting, at_ms)
+  }
+
   right = @binding.leaves() - leaf
   Pose { binding: @binding, left, air, right, gait: @gait, is_forward: @from < @to }
+}
+
+// No leaf goes the wrong way, or further than it can fly in the time.
+pub proof fn no_leaf_jumps(move: Move, earlier_ms: ClockMs, later_ms: ClockMs, leaf: Int) {
+  require earlier_ms <= later_ms
+
+  spec leftward = move.pose(later_ms).position(leaf) - move.pose(earlier_ms).position(leaf)
+  claim 0 <= (if move.from < move.to { leftward } else { -leftward }) <= later_ms - earlier_ms
+}
+
+pub proof fn no_flight_is_missed(move: Move, earlier_ms: ClockMs, later_ms: ClockMs) {
+  require earlier_ms <= later_ms < earlier_ms + move.gait.flight_ms
+  claim move.pose(earlier_ms).runs_into(move.pose(later_ms))
+
+  spec earlier = move.pose(earlier_ms)
+  no_leaf_jumps(move, earlier_ms, later_ms, earlier.left - 1)
+  no_leaf_jumps(move, earlier_ms, later_ms, earlier.left + earlier.air.size)
 }
