@@ -31,9 +31,18 @@ pub fn Binding.sheets(self) -> Size {
   (@pages + 1) / 2
 }
 
-pub fn Binding.leaves(self) -> Int { @sheets() + 2 }
+pub fn Binding.leaves(self) -> Int {
+  // Two of them are covers, and the rest are just enough for the pages.
+  claim @pages <= 2 * (result - 2) <= @pages + 1
 
-pub fn Binding.is_cover(self, leaf: Int) -> Bool { leaf == 0 or leaf == @leaves() - 1 }
+  @sheets() + 2
+}
+
+pub fn Binding.is_cover(self, leaf: Int) -> Bool {
+  claim if 0 <= leaf < @leaves() { result == (@face(leaf, :recto) is not :page(_)) }
+
+  leaf == 0 or leaf == @leaves() - 1
+}
 
 pub fn Binding.has(self, face: Face) -> Bool {
   if face is :page(number) { 1 <= number <= @pages } else { true }
@@ -47,6 +56,15 @@ pub fn Binding.face(self, leaf: Int, side: Side) -> Face {
     result is :page(number) and number == if side is :recto { 2 * leaf - 1 } else { 2 * leaf }
   } else {
     result is not :page(_)
+  }
+
+  // The outside of each cover faces away from the pages.
+  claim if leaf == 0 {
+    result == if side is :recto { :front } else { :inside_front }
+  }
+
+  claim if leaf > @sheets() {
+    result == if side is :recto { :inside_back } else { :back }
   }
 
   match side {

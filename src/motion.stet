@@ -50,6 +50,9 @@ pub type Pose {
     if @binding.is_cover(@air[i].leaf) { @air.size == 1 }
   }
 
+  // Only a riffle has two leaves in the air at once.
+  claim @gait is :riffle or @air.size <= 1
+
 // What `Flight.turned` is for a leaf in the air, extended to those on the stacks.
 pub spec fn Pose.position(self, leaf: Int) -> Int {
   if leaf < @left { return @gait.flight_ms }
@@ -79,6 +82,11 @@ pub type Move {
   claim 0 < @gap_ms <= @gait.flight_ms
   claim if min(@from, @to) == 0 or max(@from, @to) == @binding.leaves() { @count() == 1 }
 
+  // The gait goes by what turns and how far. These numbers are the ones that the user is told.
+  claim (@gait is :cover) == (min(@from, @to) == 0 or max(@from, @to) == @binding.leaves())
+  claim (@gait is :riffle) == (@count() > 3)
+  claim if @gait is :riffle { 30 <= @gap_ms <= 170 } else { @gap_ms == @gait.flight_ms }
+
 pub spec fn Move.heads_for(self, goal: Int) -> Bool { @from < @to <= goal or goal <= @to < @from }
 
 // Returns the first move on the way to an opening. It stops short if there's a cover to turn.
@@ -86,6 +94,9 @@ pub fn Move.toward(binding: Binding, from: Int, goal: Int) -> Move {
   require 0 <= from <= binding.leaves(), 0 <= goal <= binding.leaves(), from != goal
   claim result.binding == binding and result.from == from
   claim result.heads_for(goal)
+
+  // It stops only at the goal or beside a cover, so a long way is never split into single turns.
+  claim result.to == goal or result.to == 1 or result.to == binding.leaves() - 1
 
   (next, first_leaf) = if from < goal { (from + 1, from) } else { (from - 1, from - 1) }
   if binding.is_cover(first_leaf) {
@@ -102,10 +113,14 @@ pub fn Move.toward(binding: Binding, from: Int, goal: Int) -> Move {
   Move { binding, from, to, gait: :riffle, gap_ms }
 }
 
-pub fn Move.count(self) -> Int { (@to - @from).abs() }
+pub fn Move.count(self) -> Int {
+  claim result == max(@from, @to) - min(@from, @to)
+
+  (@to - @from).abs()
+}
 
 pub fn Move.duration_ms(self) -> Int {
-  claim 0 < result <= @count() * @gap_ms + @gait.flight_ms
+  claim (@count() - 1) * @gap_ms <= result - @gait.flight_ms < @count() * @gap_ms
 
   @release_ms(@count() - 1) + @gait.flight_ms
 }

@@ -24,6 +24,13 @@ test "single turns have one sheet in the air, and a riffle has several" {
   }
 }
 
+test "a riffle releases its sheets over about two seconds, unless that would blur or dawdle" {
+  (sheets, gap_ms) = each((4, 170), (20, 100), (50, 40), (1000, 30))
+  move = Move.toward(Binding { pages: 2 * sheets }, 1, sheets + 1)
+  last_release_ms = move.duration_ms() - Gait.riffle.flight_ms
+  expect (sheets - 1) * gap_ms <= last_release_ms < sheets * gap_ms
+}
+
 fn Pose.turned(self, leaf: Int) -> Int {
   if @air.first_where(flight => flight.leaf == leaf) is some(flight) { return flight.turned }
   if leaf < @left { @gait.flight_ms } else { 0 }
