@@ -68,6 +68,20 @@ test "render saves every frame, and holds still for all of a pause" with scenari
   })
 }
 
+test "the files of a pause show its page, at the size that was asked" with scenarios {
+  with_tool(() => {
+    expect run_command("render short out {tiny}").exit_code == 0
+
+    // The pause on page 3, which has the red disc, is frames 12 to 16. Frame 22 is that on page 1.
+    for number in [1, 12, 13, 14, 15, 16, 22] {
+      picture = frame("out", number) else panic("every frame is saved")
+      pixels = picture.strip_prefix("P6\n32 24\n255\n") else panic("the header is wrong")
+      has_red = pixels.chunks(3).any(pixel => pixel[0] > 200 and pixel[1] == 0)
+      expect has_red == (12 <= number <= 16)
+    }
+  })
+}
+
 test "a frame that's saved alone is the same as in the whole film" with scenarios {
   with_tool(() => {
     expect run_command("render short all {tiny}").exit_code == 0
@@ -99,5 +113,21 @@ test "a shorter film removes the end of a longer one, and nothing else" with sce
 test "a folder that can't be made is reported" with scenarios {
   with_tool(() => {
     expect run_command("render short tour {tiny}").exit_code == 3
+  })
+}
+
+test "a frame that can't be saved is reported, and then nothing is removed" with scenarios {
+  with_tool(() => {
+    // A folder stands where the ninth frame should go.
+    expect run_command("render tour out/frame-00009.ppm {tiny} --frame 1").exit_code == 0
+    write_file("out/frame-00023.ppm", "earlier")
+    for only in ["", "--frame 9"] {
+      ended = run_command("render short out {tiny} {only}")
+      expect ended.exit_code == 3
+        and ended.stdout == ""
+        and ended.stderr.contains("frame-00009.ppm")
+    }
+
+    expect read_file("out/frame-00023.ppm") == "earlier"
   })
 }

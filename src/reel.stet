@@ -10,26 +10,59 @@ pub data Format { width: Pixels, height: Pixels }
 fn file_name(number: Int) -> Text { "frame-{number.zero_pad(5)}.ppm" }
 
 fn number_of(name: Str) -> Int? {
+  claim if result is some(number) { name == file_name(number) }
+
   number = try name.trim_prefix("frame-").trim_suffix(".ppm").to_int()
   if name == file_name(number) { number } else { none }
 }
 
 // Frames can be made again, so they aren't worth the wait for a sync.
 fn save(folder: Path, number: Int, picture: [u8]) {
+  claim before io.save(_, bytes) { bytes == picture }
+  claim if succeeds { io.save returned _ }
+  claim never uses files except [io.save]
+
   io.save("{folder}/{file_name(number)}", picture, durable: false)
+}
+
+fn remove(folder: Path, name: Str) { io.remove("{folder}/{name}", durable: false) }
+
+spec fn is_frame(picture: [u8], book: Book, film: Film, format: Format, number: Int) -> Bool {
+  1 <= number <= film.frames()
+    and picture == render.ppm(book, film.pose(number - 1), format.width, format.height)
 }
 
 pub fn save_one(book: Book, film: Film, format: Format, folder: Path, number: Int) {
   require 1 <= number <= film.frames()
+  claim before save(_, saved, picture) {
+    saved == number and is_frame(picture, book, film, format, number)
+  }
+
+  claim if succeeds { save returned _ }
+  claim never uses files except [io.make_folders, save]
 
   io.make_folders(folder)
   save(folder, number, render.ppm(book, film.pose(number - 1), format.width, format.height))
 }
 
 pub fn save_all(book: Book, film: Film, format: Format, folder: Path) {
+  // The frames are saved in order, each with the picture of its own pose, and none is left out.
+  claim before save(_, number, picture) {
+    number == save.calls.size + 1 and is_frame(picture, book, film, format, number)
+  }
+
+  claim if succeeds { save.calls.size == film.frames() and save never failed }
+
+  // Nothing is removed until the whole film is saved, and then only the names of later frames.
+  claim before io.remove(_, _) { save.calls.size == film.frames() and save never failed }
+  claim before remove(_, name) { number_of(name) is some(number) and number > film.frames() }
+  claim never uses files except [io.make_folders, save, io.list_names, remove]
+
   io.make_folders(folder)
   var picture = List<u8>()
   for frame in 0..film.frames() {
+    invariant if frame > 0 { is_frame(picture, book, film, format, frame) }
+
     // A pause is painted only once.
     pose = film.pose(frame)
     if frame == 0 or pose != film.pose(frame - 1) {
@@ -41,8 +74,6 @@ pub fn save_all(book: Book, film: Film, format: Format, folder: Path) {
 
   // The end of an earlier, longer film would otherwise play on after this one.
   for name in io.list_names(folder) {
-    if number_of(name) is some(number) and number > film.frames() {
-      io.remove("{folder}/{name}", durable: false)
-    }
+    if number_of(name) is some(number) and number > film.frames() { remove(folder, name) }
   }
 }
