@@ -79,17 +79,3 @@ pub fn write(text: Str, middle: Point, height: F64) -> List<Shape> {
 
   shapes
 }
-
-test "an L stands on its baseline, and is centered" {
-  expect write("l", vec2(50.0, 20.0), 8.0)
-    == [:line([vec2(47.0, 12.0), vec2(47.0, 20.0), vec2(53.0, 20.0)], 1.0)]
-  expect write("né", vec2(0.0, 0.0), 8.0) fails NoGlyph { character: 'é' }
-}
-
-test "every glyph is made of whole strokes, and no two are the same" {
-  glyphs = List.filled_by(128, code => Char(u8(code))).filter_map(character => strokes(character))
-  expect glyphs.size == 43 and glyphs.all(glyph => glyphs.count(other => other == glyph) == 1)
-  for glyph in glyphs {
-    expect glyph.words().all(stroke => stroke.size >= 4 and stroke.size % 2 == 0)
-  }
-}

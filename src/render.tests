@@ -85,6 +85,24 @@ test "a sheet in the air shows its odd page and then its even page, and neither 
   }
 }
 
+test "a line of text starts at the left, on either side of a leaf" {
+  (face, opening) = each(("front", 0), ("3", 2), ("4", 3), ("back", 8))
+  book = book_file.parse("""
+    pages 12
+    pause 1 1
+    paper #000000  // A stroke is too thin to fill a pixel, and only black keeps its ink pure.
+    cloth #000000
+    draw {face}
+      text {Ink.red.hex} 36 74 80 W -
+      text {Ink.green.hex} 36 74 180 - W
+      disc {Ink.blue.hex} 74 110 12
+    """)
+  [red, green, blue] = marks(book, Pose.flat(book.binding, opening)) else panic("an ink is missing")
+
+  // Most of each line's ink is in its W.
+  expect red.x < blue.x - 3.0 and green.x > blue.x + 3.0
+}
+
 test "an upright leaf shades the page below it" {
   book = marked_book("back")
   from = each(0, 3)
