@@ -16,6 +16,7 @@ const glue = 0.02
 const cone_columns = 32
 const cone_rows = 16
 const stack_layers = 4
+const spiral_layers = 16
 const joint_facets = 6
 
 pub type Finish = print(leaf: Int) | edges | cloth
@@ -116,24 +117,37 @@ fn Builder.add_print(edit self, number: Int, leaf: Leaf, stations: [F64], rows: 
 
 fn in_space(point: Vec2, y: F64) -> Vec3 { vec3(point.x, y, point.y) }
 
+// The shares of a stack's depth at which it's divided. Its fore edge is straight, as far as the
+// sheets get all the way around the hinge. Those above end in a spiral, which takes more layers.
+fn layer_shares(depth: F64, width: F64, wrap_angle: F64) -> List<F64> {
+  even = List.filled_by(stack_layers + 1, i => F64(i) / F64(stack_layers))
+  spiral = List.filled_by(spiral_layers, i => {
+    width / (wrap_angle * F64(i + 1) / F64(spiral_layers)) / depth
+  })
+
+  (even + spiral.filter(share => share < 1.0)).sorted_by(share => share)
+}
+
 // Adds the cut edges of a stack, whose bottom and top are counted in sheets from the back.
 fn Builder.add_stack(edit self, bottom: F64, top: F64, heading: F64) {
-  levels =
-    List.filled_by(stack_layers + 1, i => bottom + (top - bottom) * F64(i) / F64(stack_layers))
+  depth = (top - bottom).abs() * @stock.thickness
+  shares = layer_shares(depth, @stock.width, (heading - @spine.tilt).abs())
+  levels = shares.map(share => bottom + (top - bottom) * share)
+  rows = levels.size - 1
   roots = levels.map(level => @spine.root(level * @stock.thickness, heading))
   layers = roots.map(root => @stations(root, 1).map(out => root.point_at(out)))
   last = layers[0].size - 1
   height = @stock.height
   for (y, facing) in [(0.0, -1.0), (height, 1.0)] {
-    @add_grid(:edges, last, stack_layers, (column, layer) => Corner {
+    @add_grid(:edges, last, rows, (column, layer) => Corner {
       position: in_space(layers[layer][column], y),
       normal: vec3(0.0, facing, 0.0),
       place: vec2(levels[layer], 0.0),
     })
   }
 
-  slope = (layers[stack_layers][last] - layers[0][last]).perpendicular().normalize_or_zero()
-  @add_grid(:edges, 1, stack_layers, (end, layer) => Corner {
+  slope = (layers[rows][last] - layers[0][last]).perpendicular().normalize_or_zero()
+  @add_grid(:edges, 1, rows, (end, layer) => Corner {
     position: in_space(layers[layer][last], height * F64(end)),
     normal: in_space(slope, 0.0),
     place: vec2(levels[layer], 0.0),

@@ -30,6 +30,69 @@ test "each sheet in the air is there once, and whole" (now: Instant) {
   }
 }
 
+fn corners_of(triangles: [Triangle]) -> List<Corner> {
+  triangles.flat_map(triangle => triangle.corners.map(corner => corner))
+}
+
+fn print_corners(triangles: [Triangle], leaf: Int) -> List<Corner> {
+  corners_of(triangles.filter(triangle => triangle.finish == :print(leaf)))
+}
+
+// The four corners of a sheet, or of the side of a cover that faces the pages.
+fn page_corners(pose: Pose, stock: Stock, number: Int) -> List<Vec3> {
+  leaf = Leaf(pose, stock, Spine(pose, stock), number)
+  [0.0, stock.width].flat_map(out => [0.0, stock.height].map(up => leaf.at(out, up).position))
+}
+
+// The area of the level triangles at a distance from the foot.
+fn section(triangles: [Triangle], y: F64) -> F64 {
+  level = triangles.filter(triangle => triangle.corners.all(corner => corner.position.y == y))
+  level.sum(triangle => triangle.normal().y).abs() / 2.0
+}
+
+// A sheet is drawn along the middle of its thickness, so a stack ends half a sheet short.
+fn expect_full_stacks(pose: Pose, stock: Stock) {
+  sheets = pose.binding.sheets()
+  on_left = (pose.left - 1).clamp(0, sheets)
+  on_right = (pose.right - 1).clamp(0, sheets)
+  edges = build(pose, stock).filter(triangle => triangle.finish is :edges)
+  left = edges.filter(triangle => triangle.corners[0].place.x > F64(on_right))
+  right = edges.filter(triangle => triangle.corners[0].place.x <= F64(on_right))
+  for (stack, count, cover, top) in [
+    (left, on_left, 0, on_left),
+    (right, on_right, sheets + 1, sheets + 1 - on_right),
+  ] {
+    expect stack.is_empty() == (count == 0)
+    if count == 0 { continue }
+
+    // Flat facets cut a little off a round root. The corners below are exact.
+    paper = (F64(count) - 0.5) * stock.thickness * stock.width
+    for y in [0.0, stock.height] { expect (section(stack, y) / paper).is_near(1.0, 0.03) }
+
+    // The fore edge reaches from the one to the other, and from the foot to the head.
+    fore_edge = stack.filter(triangle => triangle.corners[0].normal.y == 0.0)
+    (below, above) = (page_corners(pose, stock, cover), page_corners(pose, stock, top))
+    spanned = (above[2] - below[2]).length() * stock.height
+    expect fore_edge.sum(triangle => triangle.normal().length()) / 2.0 > 0.999 * spanned
+
+    corners = corners_of(stack)
+    for point in below + above {
+      expect corners.any(corner => (corner.position - point).length() < 1e-6)
+    }
+  }
+}
+
+test "each stack holds the paper of its sheets, from its cover up to its top sheet" (now: Instant) {
+  expect_full_stacks(now.pose(), now.stock())
+}
+
+test "a stack that's thicker than its pages are wide holds no more and no less" {
+  (width, pages) = each((10.0, 31), (60.0, 2000), (10.0, 100_000))
+  binding = Binding { pages }
+  opening = 1 + binding.sheets() * each(1, 5, 8) / 10
+  expect_full_stacks(Pose.flat(binding, opening), Stock { width, thickness: 1.0 })
+}
+
 test "nothing sinks into the table" (now: Instant) {
   for triangle in build(now.pose(), now.stock()) {
     expect triangle.corners.all(corner => corner.position.z > -board - 1e-9)

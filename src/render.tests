@@ -25,19 +25,24 @@ fn marked_book(face: Str) -> Book {
     """)
 }
 
-// Returns the middle of the pixels that have the ink.
-fn find(picture: [u8], ink: Ink) -> Vec2? {
+fn pixels_with(picture: [u8], ink: Ink) -> List<Vec2> {
   pixels = picture[picture.size - width * height * 3..]
-  var total = vec2(0.0, 0.0), count = 0
+  var found = List<Vec2>()
   for i in 0..width * height {
     if (pixels[3 * i] > 8, pixels[3 * i + 1] > 8, pixels[3 * i + 2] > 8) == ink.channels {
-      total += vec2(F64(i % width), F64(i / width))
-      count += 1
+      found.push(vec2(F64(i % width), F64(i / width)))
     }
   }
 
-  if count == 0 { none } else { total.scale(1.0 / F64(count)) }
+  found
 }
+
+fn middle_of(pixels: [Vec2]) -> Vec2? {
+  if pixels.is_empty() { return none }
+  vec2(pixels.sum(pixel => pixel.x), pixels.sum(pixel => pixel.y)).scale(1.0 / F64(pixels.size))
+}
+
+fn find(picture: [u8], ink: Ink) -> Vec2? { middle_of(pixels_with(picture, ink)) }
 
 fn marks(book: Book, pose: Pose) -> List<Vec2> {
   picture = ppm(book, pose, width, height)
@@ -101,6 +106,34 @@ test "a line of text starts at the left, on either side of a leaf" {
 
   // Most of each line's ink is in its W.
   expect red.x < blue.x - 3.0 and green.x > blue.x + 3.0
+}
+
+test "the pages' edges shift from the right to the left as the book is read" {
+  counts = [0, 25, 50, 75, 100].map(on_left => {
+    // Only the edges are left in the paper's color.
+    book = book_file.parse("""
+      pages 200
+      thickness 0.3
+      pause 1 1
+      paper {Ink.blue.hex}
+      cloth #000000
+      draw {if on_left == 0 { "inside-front" } else { "{2 * on_left}" }}
+        rect #000000 -1 -1 150 212
+      draw {if on_left == 100 { "inside-back" } else { "{2 * on_left + 1}" }}
+        rect #000000 -1 -1 150 212
+      """)
+    picture = ppm(book, Pose.flat(book.binding, on_left + 1), width, height)
+
+    // These columns cross the foot of each stack. How much of a fore edge shows depends on its
+    // slope.
+    edges = pixels_with(picture, :blue)
+    (edges.count(pixel => 38.0 < pixel.x < 52.0), edges.count(pixel => 67.0 < pixel.x < 81.0))
+  })
+
+  expect counts[0].0 == 0 and counts[counts.size - 1].1 == 0
+  for i in 1..counts.size {
+    expect counts[i].0 > counts[i - 1].0 and counts[i].1 < counts[i - 1].1
+  }
 }
 
 test "an upright leaf shades the page below it" {
