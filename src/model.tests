@@ -44,6 +44,31 @@ fn page_corners(pose: Pose, stock: Stock, number: Int) -> List<Vec3> {
   [0.0, stock.width].flat_map(out => [0.0, stock.height].map(up => leaf.at(out, up).position))
 }
 
+test "the covers, the top sheets and the sheets in the air are drawn, each as itself" (
+  now: Instant,
+) {
+  (pose, stock) = (now.pose(), now.stock())
+  (triangles, spine) = (build(pose, stock), Spine(pose, stock))
+  sheets = pose.binding.sheets()
+  tops = [(pose.left - 1, pose.left >= 2), (sheets + 2 - pose.right, pose.right >= 2)]
+  in_sight = pose.air.map(flight => flight.leaf)
+    + tops.filter(((_, has_sheets)) => has_sheets).map(((top, _)) => top.clamp(1, sheets))
+  expect printed_leaves(triangles) == Set.of(in_sight + [0, sheets + 1]).keys().sorted()
+
+  for sheet in in_sight.filter(leaf => 1 <= leaf <= sheets) {
+    leaf = Leaf(pose, stock, spine, sheet)
+    for corner in print_corners(triangles, sheet) {
+      expect (corner.position - leaf.at(corner.place.x, corner.place.y).position).length() < 1e-6
+
+      // It's sewn in behind all the sheets that come before it.
+      if corner.place.x == 0.0 {
+        from_front = (corner.position.xz() - spine.left_hinge).length() / stock.thickness
+        expect from_front.is_near(F64(sheet) - 0.5, 1e-3)
+      }
+    }
+  }
+}
+
 // The area of the level triangles at a distance from the foot.
 fn section(triangles: [Triangle], y: F64) -> F64 {
   level = triangles.filter(triangle => triangle.corners.all(corner => corner.position.y == y))

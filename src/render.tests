@@ -1,6 +1,10 @@
 // These tests look only at the finished pixels.
+import ./binding { Binding }
+import ./book { Stock }
 import ./book_file
+import ./curl { Leaf }
 import ./motion { Move }
+import ./spine { Spine }
 
 const width = 120
 const height = 90
@@ -87,6 +91,114 @@ test "a sheet in the air shows its odd page and then its even page, and neither 
     is_on_right = is_early == (from < to)
     expect found.size == if is_on_right == is_seen_from_right { 3 } else { 0 }
     if found is [red, green, blue] { expect (green - red).cross(blue - red) > 0.0 }
+  }
+}
+
+// An 80-page book, in which only the pages have any color.
+fn inked_book(draw: fn(Int) -> Text) -> Book {
+  drawings = List.filled_by(80, i => "draw {i + 1}\n{draw(i + 1)}\n")
+  book_file.parse("pages 80\npause 1 1\npaper #000000\ncloth #000000\n{drawings.join("")}")
+}
+
+// This row of pixels crosses every leaf.
+const cross_row = 48
+
+// A pixel that mixes two inks has none.
+fn inks_across(book: Book, pose: Pose) -> List<Ink?> {
+  picture = ppm(book, pose, width, height)
+  var inks = List<Ink?>.filled(width, none)
+  for ink in Ink.all {
+    for pixel in pixels_with(picture, ink) {
+      if pixel.y == F64(cross_row) { inks[pixel.x.to_int_clamped(0, width - 1)] = ink }
+    }
+  }
+
+  inks
+}
+
+// Each of four pictures gives one digit of the pages' numbers, in base three.
+fn pages_across(pose: Pose) -> List<Int?> {
+  var pages = List<Int?>.filled(width, 0)
+  for unit in [1, 3, 9, 27] {
+    book = inked_book(page => "rect {Ink.all[page / unit % 3].hex} 0 0 148 210")
+    for x, ink in inks_across(book, pose) {
+      pages[x] = if (pages[x], ink) is (some(rest), some(digit)) {
+        rest + Int(digit) * unit
+      } else {
+        none
+      }
+    }
+  }
+
+  pages
+}
+
+// What `pages_across` should find. It follows each sheet's curve along the row, with no triangles.
+fn nearest_pages(pose: Pose) -> List<Int?> {
+  stock = Stock {}
+  camera = Camera(pose, stock, vec2(F64(width), F64(height)))
+  var pages = List<Int?>.filled(width, none), nearness = List.filled(width, 0.0)
+  for sheet in pose.left - 1..=pose.left + pose.air.size {
+    leaf = Leaf(pose, stock, Spine(pose, stock), sheet)
+    var up = 105.0
+    for step in 0..=300 {
+      out = stock.width * F64(step) / 300.0
+      for _ in 0..3 {
+        up += 3.0 * (camera.project(leaf.at(out, up).position).y - F64(cross_row) - 0.5)
+      }
+
+      spot = leaf.at(out, up)
+      seen = camera.project(spot.position)
+      x = seen.x.to_int_clamped(0, width - 1)
+      if (seen.x - F64(x)).is_near(0.5, 0.3)
+          and 0.0 <= up <= stock.height
+          and seen.z > nearness[x] {
+        nearness[x] = seen.z
+        pages[x] = if spot.normal.dot(camera.eye - spot.position) > 0.0 {
+          2 * sheet - 1
+        } else {
+          2 * sheet
+        }
+      }
+    }
+  }
+
+  pages
+}
+
+test "a riffle shows its pages in the book's order, and none is mirrored" {
+  (from, to) = each((3, 11), (11, 3), (2, 39), (39, 2))
+  move = Move.toward(Binding { pages: 80 }, from, to)
+  pose = move.pose(move.duration_ms() * each(2, 3) / 5)
+  pages = pages_across(pose)
+  seen = pages.filter_map(page => page)
+
+  // The even pages are on the left and the odd ones on the right, and the sheets come in order.
+  sheets = seen.map(page => (page + 1) / 2)
+  expect sheets.is_sorted() and seen.map(page => page % 2).is_sorted()
+
+  // Two sheets can be less than a pixel apart, but most have to be in sight.
+  expect Set.of(sheets).size >= max(pose.air.size * 2 / 3, 4)
+
+  // At each end of the row, a sliver of a page can tint a pixel whose middle it doesn't reach.
+  var compared = 0
+  for x, nearest in nearest_pages(pose) {
+    if pages[x] is none or nearest is none { continue }
+    expect pages[x] == nearest
+    compared += 1
+  }
+
+  expect compared >= max(seen.size - 2, 60)
+
+  // Every page is red, green and blue from left to right as it's read.
+  striped = inked_book(_ => {
+    Ink.all.map(ink => "rect {ink.hex} {Int(ink) * 50} 0 50 210").join("\n")
+  })
+
+  inks = inks_across(striped, pose)
+  for page in Set.of(seen) {
+    stripes = List.filled_by(width, x => if pages[x] == page { inks[x] } else { none })
+    expect stripes.filter_map(ink => ink.map(each => Int(each))).is_sorted()
   }
 }
 
