@@ -1,6 +1,5 @@
-import vectors { vec2 }
 import ./binding { Binding }
-import ./helpers { Format, Instant, Weight }
+import ./helpers { Format, Instant, Segment, Weight, cross_each_other }
 import ./motion { Move }
 import ./spine { Vec2 }
 
@@ -24,47 +23,32 @@ test "paper doesn't stretch, and its normal is square to it" (now: Instant, x: u
   }
 }
 
-// Cuts the leaf with the plane at y. The cut stops where it would leave the paper.
-fn cut(leaf: Leaf, stock: Stock, y: F64) -> List<Vec2> {
+// Cuts the leaf with the plane at y. The cut stops where it would leave the paper. The more sheets
+// there are, the closer they run, and the more steps it takes to tell two curves apart.
+fn cut(leaf: Leaf, stock: Stock, sheets: Size, y: F64) -> List<Segment> {
   var points = List<Vec2>(), up = y
   arc = min(leaf.root.length(), stock.width)
-  for step in 0..=60 {
-    share = F64(step) / 30.0
-    out = if step <= 30 { arc * share } else { arc + (stock.width - arc) * (share - 1.0) }
+  steps = max(30, 2 * sheets.isqrt())
+  for step in 0..=2 * steps {
+    share = F64(step) / F64(steps)
+    out = if step <= steps { arc * share } else { arc + (stock.width - arc) * (share - 1.0) }
     for _ in 0..4 { up += y - leaf.at(out, up).position.y }
     if not (0.0 <= up <= stock.height) { break }
     points.push(leaf.at(out, up).position.xz())
   }
 
-  points
-}
-
-fn straddles(a: Vec2, b: Vec2, c: Vec2, d: Vec2) -> Bool {
-  (b - a).cross(c - a) * (b - a).cross(d - a) < -1e-18
-}
-
-fn cross_each_other(a: [Vec2], b: [Vec2]) -> Bool {
-  for i in 1..a.size {
-    for k in 1..b.size {
-      if straddles(a[i - 1], a[i], b[k - 1], b[k]) and straddles(b[k - 1], b[k], a[i - 1], a[i]) {
-        return true
-      }
-    }
-  }
-
-  false
+  helpers.path(points)
 }
 
 fn has_crossing(pose: Pose, stock: Stock, share_of_height: F64) -> Bool {
-  cuts = exposed(pose, stock).map(leaf => cut(leaf, stock, stock.height * share_of_height))
+  y = stock.height * share_of_height
+  cuts = exposed(pose, stock).map(leaf => cut(leaf, stock, pose.binding.sheets(), y))
   for i in 1..cuts.size {
     if cross_each_other(cuts[i - 1], cuts[i]) { return true }
   }
 
   false
 }
-
-expect cross_each_other([vec2(0.0, 0.0), vec2(1.0, 1.0)], [vec2(0.0, 1.0), vec2(1.0, 0.0)])
 
 test "no leaf passes through its neighbor" (now: Instant, y: u8) {
   expect not has_crossing(now.pose(), now.stock(), F64(y % 11) / 10.0)
