@@ -15,6 +15,7 @@ const glue = 0.02
 
 const cone_columns = 32
 const cone_rows = 16
+const max_sheets_for_whole_facet = 256
 const stack_layers = 4
 const spiral_layers = 16
 const joint_facets = 6
@@ -99,10 +100,26 @@ fn Builder.stations(self, root: Root, beyond_root: Int) -> List<F64> {
     + List.filled_by(beyond_root + 1, i => arc + (@stock.width - arc) * F64(i) / F64(beyond_root))
 }
 
+// An upright sheet leaves its root a hair from its neighbor. In a long book that one curves away so
+// slowly that the cone's first facet would cut through it, so that facet is halved a few times.
+fn Builder.curled_stations(self, root: Root) -> List<F64> {
+  var stations = @stations(root, cone_columns), sheets = @pose.binding.sheets()
+  first = stations.size - cone_columns
+  while sheets > max_sheets_for_whole_facet {
+    stations.insert(first, (stations[first - 1] + stations[first]) / 2.0)
+    sheets /= 4
+  }
+
+  stations
+}
+
 fn Builder.add_sheet(edit self, sheet: Int) {
   leaf = @leaf(sheet)
-  (columns, rows) = if leaf.is_curled() { (cone_columns, cone_rows) } else { (1, 1) }
-  @add_print(sheet, leaf, @stations(leaf.root, columns), rows, 0.0)
+  if leaf.is_curled() {
+    @add_print(sheet, leaf, @curled_stations(leaf.root), cone_rows, 0.0)
+  } else {
+    @add_print(sheet, leaf, @stations(leaf.root, 1), 1, 0.0)
+  }
 }
 
 // `lift` moves the surface toward the recto.

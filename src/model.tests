@@ -1,5 +1,6 @@
 import ./binding { Binding }
-import ./helpers { Instant }
+import ./helpers { Instant, Segment, cross_each_other }
+import ./motion { Move }
 
 fn printed_leaves(triangles: [Triangle]) -> List<Int> {
   var leaves = List<Int>()
@@ -116,6 +117,54 @@ test "a stack that's thicker than its pages are wide holds no more and no less" 
   binding = Binding { pages }
   opening = 1 + binding.sheets() * each(1, 5, 8) / 10
   expect_full_stacks(Pose.flat(binding, opening), Stock { width, thickness: 1.0 })
+}
+
+// Where the plane at y cuts the triangles. Each piece is a hair short, so that a stack's fore edge
+// only touches its top sheet.
+fn cut(triangles: [Triangle], y: F64) -> List<Segment> {
+  var segments = List<Segment>()
+  for triangle in triangles {
+    var ends = List<Vec2>()
+    for i in 0..3 {
+      (a, b) = (triangle.corners[i].position, triangle.corners[(i + 1) % 3].position)
+      if (a.y < y) != (b.y < y) { ends.push(a.mix(b, (y - a.y) / (b.y - a.y)).xz()) }
+    }
+
+    if ends is [a, b] {
+      segments.push(Segment { start: a.mix(b, 1e-5), end: b.mix(a, 1e-5) })
+    }
+  }
+
+  segments
+}
+
+// curl.tests checks the true curves. This checks the flat facets that stand in for them.
+fn paper_crosses(pose: Pose, stock: Stock, share_of_height: F64) -> Bool {
+  var cuts = List<List<Segment>>()
+  for part in build(pose, stock).chunks_by(triangle => triangle.finish) {
+    finish = part[0].finish
+    if finish is :cloth or (finish is :print(leaf) and pose.binding.is_cover(leaf)) { continue }
+    segments = cut(part, stock.height * share_of_height)
+    if cuts.any(earlier => cross_each_other(earlier, segments)) { return true }
+    cuts.push(segments)
+  }
+
+  false
+}
+
+test "no sheet is drawn through another, or through a stack" (now: Instant, y: u8) {
+  expect not paper_crosses(now.pose(), now.stock(), (F64(y) + 0.5) / 256.0)
+}
+
+test "an upright sheet clears the gutter of a thick book of thin paper" {
+  (width, height, pages, from, goal, ms, share) = each(
+    (2000.0, 100.0, 13_097, 5076, 676, 54_885, 0.001),
+    (600.0, 210.0, 15_750, 2292, 5602, 13_839, 0.03),
+    (2000.0, 100.0, 50_284, 22_714, 22_713, 522, 0.001),
+    (2000.0, 600.0, 100_000, 8163, 47_195, 565_397, 0.999),
+  )
+  pose = Move.toward(Binding { pages }, from, goal).pose(ms)
+  expect not paper_crosses(pose, Stock { width, height, thickness: 0.01, stiffness: 1 }, share)
 }
 
 test "nothing sinks into the table" (now: Instant) {
