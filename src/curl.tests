@@ -93,3 +93,13 @@ test "stiffer paper bends less, the foot curls more than the head, and covers do
   expect bend(2, 4, 0.0) > bend(2, 4, 210.0) + 10.0
   expect bend(0, 1, 0.0) < 1e-3 and bend(5, 1, 0.0) < 1e-3
 }
+
+test "a thicker book curls less, and not at all once it's as thick as its pages are wide" {
+  bends = [4, 50, 100, 147, 148, 300].map(sheets => {
+    move = Move.toward(Binding { pages: 2 * sheets }, sheets / 2, sheets / 2 + 1)
+    (pose, stock) = (move.pose(550), Stock { thickness: 1.0 })
+    Leaf(pose, stock, Spine(pose, stock), sheets / 2).cone.curl.abs()
+  })
+
+  expect bends[0] > bends[1] > bends[2] > bends[3] > 0.0 and bends[4..] == [0.0, 0.0]
+}

@@ -167,6 +167,49 @@ test "an upright sheet clears the gutter of a thick book of thin paper" {
   expect not paper_crosses(pose, Stock { width, height, thickness: 0.01, stiffness: 1 }, share)
 }
 
+test "no facet stretches its paper" (now: Instant) {
+  for triangle in build(now.pose(), now.stock()) {
+    if triangle.finish is not :print(_) { continue }
+    for i in 0..3 {
+      (a, b) = (triangle.corners[i], triangle.corners[(i + 1) % 3])
+      (drawn, real) = ((a.position - b.position).length(), (a.place - b.place).length())
+
+      // A chord is a little shorter than its arc.
+      expect 0.98 * real - 1e-6 <= drawn <= real + 1e-6
+    }
+  }
+}
+
+test "a cover is a flat board 2.5 mm thick, which stands out 3 mm beyond the pages" (now: Instant) {
+  (pose, stock) = (now.pose(), now.stock())
+  triangles = build(pose, stock)
+  cloth = corners_of(triangles.filter(triangle => triangle.finish is :cloth))
+  for (cover, outside) in [(0, 1.0), (pose.binding.leaves() - 1, -1.0)] {
+    [hinge, _, tip, _] = page_corners(pose, stock, cover) else panic("a page has four corners")
+    across = (tip - hinge).scale(1.0 / stock.width)
+    outward = across.cross(vec3(0.0, outside, 0.0))
+    expect across.length().is_near(1.0, 1e-9)
+
+    // Each face is one rectangle, which carries all of its artwork.
+    printed = print_corners(triangles, cover)
+    for depth in [0.0, 2.5] {
+      face = printed.filter(corner => {
+        flat = hinge + across.scale(corner.place.x) + vec3(0.0, corner.place.y, 0.0)
+        (corner.position - flat - outward.scale(depth)).length() < 1e-6
+      })
+
+      expect 2 * face.size == printed.size
+      expect face.any(corner => corner.place == vec2(0.0, 0.0))
+      expect face.any(corner => corner.place == vec2(stock.width, stock.height))
+    }
+
+    for y in [-3.0, stock.height + 3.0] {
+      far_corner = tip + across.scale(3.0) + vec3(0.0, y, 0.0)
+      expect cloth.any(corner => (corner.position - far_corner).length() < 0.05)
+    }
+  }
+}
+
 test "nothing sinks into the table" (now: Instant) {
   for triangle in build(now.pose(), now.stock()) {
     expect triangle.corners.all(corner => corner.position.z > -board - 1e-9)

@@ -81,6 +81,38 @@ test "a face shows at its own opening alone, on its own side, and the right way 
   }
 }
 
+test "a cover in the air shows its own two faces, and neither is mirrored" {
+  (face, cover, is_seen_from_right) = each(
+    ("front", 0, true),
+    ("inside-front", 0, false),
+    ("inside-back", 7, true),
+    ("back", 7, false),
+  )
+  book = marked_book(face)
+  for (ms, is_on_right) in [(400, true), (1100, false)] {
+    found = marks(book, Move.toward(book.binding, cover, cover + 1).pose(ms))
+    expect found.size == if is_on_right == is_seen_from_right { 3 } else { 0 }
+    if found is [red, green, blue] { expect (green - red).cross(blue - red) > 0.0 }
+  }
+}
+
+test "a face with no drawing has the color of its paper or its cloth" {
+  book = book_file.parse("pages 3\npause 1 1\npaper {Ink.green.hex}\ncloth {Ink.red.hex}")
+
+  // The last sheet's back is blank, and lies on the left at opening 3.
+  for (opening, x, ink) in [
+    (0, 60.0, Ink.red),
+    (1, 35.0, :green),
+    (1, 85.0, :green),
+    (3, 35.0, :green),
+    (3, 85.0, :green),
+    (4, 60.0, :red),
+  ] {
+    picture = ppm(book, Pose.flat(book.binding, opening), width, height)
+    expect pixels_with(picture, ink).has(vec2(x, 55.0))
+  }
+}
+
 test "a sheet in the air shows its odd page and then its even page, and neither is mirrored" {
   (from, to) = each((3, 4), (4, 3))
   (page, is_seen_from_right) = each(("5", true), ("6", false))
