@@ -27,6 +27,77 @@ test "settings and pauses are read, wherever they stand" {
   expect read.artwork[:back].color_at(vec2(1.0, 1.0), 0.1) == srgb(0x102030)
 }
 
+test "every pause is kept, in order and to the millisecond" (wishes: List<(u8, u32)>) {
+  var text = "pages 5\npause 1 1\n"
+  var asked: List<(Face, Int)> = [(:page(1), 1000)]
+  for (pick, time) in wishes {
+    (word, face) = match pick % 9 {
+      0 => ("front", Face.front)
+      6 => ("inside-front", :inside_front)
+      7 => ("inside-back", :inside_back)
+      8 => ("back", :back)
+      else => ("{pick % 9}", :page(Int(pick % 9)))
+    }
+
+    ms = Int(time) % 86_400_000 + 1
+    text.add("pause {word} {ms / 1000}.{(ms % 1000).zero_pad(3)}\n")
+    asked.push((face, ms))
+  }
+
+  expect parse(text).pauses.map(pause => (pause.face, Int(pause.ms))) == asked
+}
+
+test "each range is accepted up to its ends, and no further" {
+  for (setting, accepted, refused) in [
+    ("pause 1", ["0.001", "86400"], ["0.0011", "86400.001"]),
+    ("size 100", ["10", "2000"], ["9.99", "2000.01"]),
+    ("thickness", ["0.01", "5"], ["0.009", "5.01"]),
+    ("stiffness", ["1", "10"], ["0", "11"]),
+  ] {
+    for value in accepted {
+      expect parse("pages 1\npause 1 1\n{setting} {value}") succeeds
+    }
+
+    for value in refused {
+      expect parse("pages 1\npause 1 1\n{setting} {value}") fails BadBook { line: 3, .. }
+    }
+  }
+
+  expect parse("pages 100000\npause 100000 1") succeeds
+  for pages in [0, 100_001] { expect parse("pages {pages}") fails BadBook { line: 1, .. } }
+}
+
+test "the blank side after an odd last page can't be drawn on or paused on" {
+  expect parse("pages 3\npause 3 1\ndraw 3") succeeds
+  expect parse("pages 3\npause 3 1\n{each("draw 4", "pause 4 1")}") fails BadBook { line: 3, .. }
+}
+
+test "words are written in their order, with one space between them" {
+  var words = Fields("8 50 20 At  last -  ho! // Not this.")
+  expect read_shapes(:text, edit words) == lettering.write("AT LAST - HO!", vec2(50.0, 20.0), 8.0)
+}
+
+test "each face gets its own shapes, with later ones on top" {
+  read = parse("""
+    pages 2
+    pause 1 1
+    draw 2
+      rect #ff0000 0 0 20 20
+      rect #0000ff 10 0 20 20
+    draw 1
+      rect #00ff00 0 0 10 20
+    """)
+  for (page, x, hex) in [
+    (2, 5.0, 0xff0000),
+    (2, 15.0, 0x0000ff),
+    (1, 5.0, 0x00ff00),
+    (1, 15.0, 0xf7f1e3),
+  ] {
+    color = read.artwork[:page(page)].color_at(vec2(x, 10.0), 0.1)
+    expect color.to_srgb().opaque().to_bytes() == srgb(u32(hex)).to_srgb().opaque().to_bytes()
+  }
+}
+
 test "each shape lands where it was put" {
   read = parse(sample)
   for (x, y, hex) in [
