@@ -103,3 +103,16 @@ test "a thicker book curls less, and not at all once it's as thick as its pages 
 
   expect bends[0] > bends[1] > bends[2] > bends[3] > 0.0 and bends[4..] == [0.0, 0.0]
 }
+
+test "the corner leads in a single turn and trails in a riffle, forward or back" {
+  (from, goal, leads) = each((5, 6, true), (5, 4, true), (5, 10, false), (6, 1, false))
+  move = Move.toward(Binding { pages: 20 }, from, goal)
+  pose = move.pose(move.gait.flight_ms / 2)
+  leaf = Leaf(pose, Stock {}, Spine(pose, Stock {}), if from < goal { from } else { from - 1 })
+
+  // This is how far the corner lies to the left of the line on which the paper leaves its root.
+  chord = leaf.at(148.0, 0.0).position.xz() - leaf.root.point_at(0.0)
+  leftward = forward(leaf.root.end).cross(chord)
+  ahead = if from < goal { leftward } else { -leftward }
+  expect if leads { ahead > 30.0 } else { ahead < -30.0 }
+}

@@ -210,6 +210,16 @@ test "a cover is a flat board 2.5 mm thick, which stands out 3 mm beyond the pag
   }
 }
 
+test "the cloth back covers the spine" (now: Instant) {
+  (pose, stock) = (now.pose(), now.stock())
+  spine = Spine(pose, stock)
+  cloth = build(pose, stock).filter(triangle => triangle.finish is :cloth)
+  middle = spine.left_hinge.mix(spine.right_hinge, 0.5)
+  outward = forward(spine.tilt + pi)
+  needle = Segment { start: middle - outward.scale(0.001), end: middle + outward.scale(0.001) }
+  expect cross_each_other([needle], cut(cloth, 0.3 * stock.height))
+}
+
 test "nothing sinks into the table" (now: Instant) {
   for triangle in build(now.pose(), now.stock()) {
     expect triangle.corners.all(corner => corner.position.z > -board - 1e-9)

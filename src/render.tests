@@ -81,6 +81,34 @@ test "a face shows at its own opening alone, on its own side, and the right way 
   }
 }
 
+// Where a point of a leaf is in the picture, as `find` counts pixels.
+fn seen_at(book: Book, pose: Pose, leaf: Int, out: F64, up: F64) -> Vec2 {
+  spot = Leaf(pose, book.stock, Spine(pose, book.stock), leaf).at(out, up)
+  camera = Camera(pose, book.stock, vec2(F64(width), F64(height)))
+  camera.project(spot.position).xy() - vec2(0.5, 0.5)
+}
+
+test "a mark is where it was drawn, on a page of any size and stiffness" {
+  (wide, high, stiffness) = each((300.0, 120.0, 1), (100.0, 250.0, 10), (30.0, 30.0, 4))
+  (x, y) = (0.7 * wide, 0.75 * high)
+
+  // The spine is at an odd page's left, and at an even page's right.
+  (page, out, ms) = each((5, x, 0), (5, x, 300), (6, wide - x, 800), (6, wide - x, 1100))
+  book = book_file.parse("""
+    pages 12
+    pause 1 1
+    size {wide} {high}
+    stiffness {stiffness}
+    paper #000000
+    cloth #000000
+    draw {page}
+      disc {Ink.red.hex} {x} {y} {0.1 * min(wide, high)}
+    """)
+  pose = Move.toward(book.binding, 3, 4).pose(ms)
+  found = find(ppm(book, pose, width, height), :red) else panic("the mark isn't in sight")
+  expect (found - seen_at(book, pose, 3, out, high - y)).length() < 1.0
+}
+
 test "a cover in the air shows its own two faces, and neither is mirrored" {
   (face, cover, is_seen_from_right) = each(
     ("front", 0, true),
@@ -293,6 +321,33 @@ test "an upright leaf shades the page below it" {
   })
 
   expect levels[0] < 190 and levels[1] > 230
+}
+
+fn level_at(book: Book, pose: Pose, pixel: Vec2) -> Int {
+  index = pixel.y.to_int_clamped(0, height) * width + pixel.x.to_int_clamped(0, width)
+  Int(ppm(book, pose, width, height).last_items(width * height * 3)[3 * index])
+}
+
+test "an upright sheet shades the table, and the sheets that follow it in a riffle" {
+  book = book_file.parse("pages 12\npause 1 1\nstiffness 10")
+
+  // The first point is on the table beyond the head. A riffle's sheets would hide it.
+  (goal, point) = each((2, vec3(50.0, 226.0, -board)), (7, vec3(45.0, 160.0, 0.0)))
+  move = Move.toward(book.binding, 1, goal)
+  (flat, upright) = (move.pose(0), move.pose(move.gait.flight_ms / 2))
+  camera = Camera(flat, book.stock, vec2(F64(width), F64(height)))
+  pixel = camera.project(point).xy()
+  expect level_at(book, upright, pixel) < level_at(book, flat, pixel) * 85 / 100
+}
+
+test "both flat pages are bright, and a page darkens as it faces away from the lamp" {
+  book = book_file.parse("pages 12\npause 1 1\nstiffness 10")
+  levels = [0, 400, 700, 1100].map(ms => {
+    pose = Move.toward(book.binding, 3, 4).pose(ms)
+    level_at(book, pose, seen_at(book, pose, 3, 100.0, 105.0))
+  })
+
+  expect levels[0] > 230 and levels[1] > 230 and levels[2] < 210 and levels[3] > 230
 }
 
 // The two are a hair apart then, so a coarse facet would let the lower one through.
