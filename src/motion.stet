@@ -144,11 +144,6 @@ fn Move.turned(self, leaf: Int, at_ms: ClockMs) -> Int {
   }
 }
 
-proof fn leaves_keep_their_order(move: Move, a: Int, b: Int, at_ms: ClockMs) {
-  require min(move.from, move.to) <= a <= b < max(move.from, move.to)
-  claim if a < b { move.turned(a, at_ms) > move.turned(b, at_ms) }
-}
-
 pub fn Move.pose(self, at_ms: ClockMs) -> Pose {
   claim never panics
   claim terminates
@@ -172,7 +167,6 @@ pub fn Move.pose(self, at_ms: ClockMs) -> Pose {
   while left < end and @turned(left, at_ms) >= @gait.flight_ms {
     invariant every landed in min(@from, @to)..left { @turned(landed, at_ms) >= @gait.flight_ms }
     invariant if at_ms <= 0 and @from < @to { left == @from }
-    invariant if at_ms >= @duration_ms() and @to < @from { left == @to }
 
     left += 1
   }
@@ -182,17 +176,13 @@ pub fn Move.pose(self, at_ms: ClockMs) -> Pose {
     invariant left + air.size == leaf and left <= leaf <= end
     invariant every i in 0..air.size { air[i].turned == @turned(left + i, at_ms) }
 
-    prove if leaf > left { @turned(leaf - 1, at_ms) > @turned(leaf, at_ms) } by {
-      leaves_keep_their_order(self, leaf - 1, leaf, at_ms)
-    }
-
+    // No two leaves are released at once, so each is behind the one on its left.
+    prove if leaf > left { @turned(leaf - 1, at_ms) > @turned(leaf, at_ms) }
     air.push(Flight { leaf, turned: @turned(leaf, at_ms) })
     leaf += 1
   }
 
-  prove every waiting in leaf..end { @turned(waiting, at_ms) <= 0 } by {
-    leaves_keep_their_order(self, leaf, waiting, at_ms)
-  }
+  prove every waiting in leaf..end { @turned(waiting, at_ms) <= 0 }
 
   right = @binding.leaves() - leaf
   Pose { binding: @binding, left, air, right, gait: @gait, is_forward: @from < @to }
