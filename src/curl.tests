@@ -10,9 +10,12 @@ fn exposed(pose: Pose, stock: Stock) -> List<Leaf> {
   List.filled_by(end - first, i => Leaf(pose, stock, Spine(pose, stock), first + i))
 }
 
-test "paper doesn't stretch, and its normal is square to it" (now: Instant, x: u8, y: u8) {
+fn expect_unstretched(now: Instant, x: u8, y: u8) {
   stock = now.stock()
-  (out, up, step) = (stock.width * F64(x) / 255.0, stock.height * F64(y) / 255.0, 1e-6)
+  (out, up) = (stock.width * F64(x) / 255.0, stock.height * F64(y) / 255.0)
+
+  // In a book that's meters thick, a smaller step would be lost in the coordinates' rounding.
+  step = max(1e-6, 1e-9 * Spine(now.pose(), stock).thickness)
   for leaf in exposed(now.pose(), stock) {
     here = leaf.at(out, up)
     across = (leaf.at(out + step, up).position - here.position).scale(1.0 / step)
@@ -21,6 +24,25 @@ test "paper doesn't stretch, and its normal is square to it" (now: Instant, x: u
     expect across.dot(along).abs() < 1e-4
     expect (across.cross(along) - here.normal).length() < 1e-3
   }
+}
+
+test "paper doesn't stretch, and its normal is square to it" (now: Instant, x: u8, y: u8) {
+  expect_unstretched(now, x, y)
+}
+
+test "paper doesn't stretch in the thickest book" {
+  now = Instant {
+    format: :album,
+    weight: :board,
+    stiffness: 1,
+    length: :longest,
+    pages: 254,
+    from: 126,
+    distance: 31,
+    time: 6,
+  }
+
+  expect_unstretched(now, 104, 0)
 }
 
 // Cuts the leaf with the plane at y. The cut stops where it would leave the paper. The more sheets
