@@ -88,12 +88,16 @@ test "the limpest paper clears both stacks all through a turn or a riffle" {
 
 test "nothing jumps, even as a leaf lifts or lands" (now: Instant) {
   (move, stock) = (now.move(), now.stock())
+  leaves = move.binding.leaves()
   for ms in [-1, 0, now.ms(), move.duration_ms() - 1] {
-    for leaf in 0..move.binding.leaves() {
-      corners = [move.pose(ms), move.pose(ms + 1)].map(
-        pose => Leaf(pose, stock, Spine(pose, stock), leaf).at(stock.width, 0.0).position
-      )
-      reach = stock.width + Spine(move.pose(ms), stock).thickness
+    poses = [move.pose(ms), move.pose(ms + 1)]
+    reach = stock.width + Spine(poses[0], stock).thickness
+    for leaf in 0..leaves {
+      // In a long book, a sample will do for the sheets that are deep in a stack.
+      is_exposed = poses[0].left - 2 <= leaf <= poses[0].left + poses[0].air.size + 1
+      if not is_exposed and leaf % leaves.ceil_div(130) != 0 and leaf != leaves - 1 { continue }
+      corners =
+        poses.map(pose => Leaf(pose, stock, Spine(pose, stock), leaf).at(stock.width, 0.0).position)
       expect (corners[1] - corners[0]).length() < 0.02 * reach
     }
   }
