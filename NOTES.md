@@ -2,9 +2,15 @@
 
 ## Open questions
 - Does a page on its stack "lie flat" if it still rolls into the gutter, as in a sewn book? Here it
-  does: flat means that nothing is in the air and nothing moves.
+  does: flat means that nothing is in the air and nothing moves. The thicker the book, the more of
+  the page rolls. In the middle of one that's 1.3 times as thick as its pages are wide, all of it
+  does, and in a far thicker one the page can't be seen. Should such a book be refused? Here it isn't.
 - Should the film close the book at the end? Here it ends with the last pause, and a last pause on a
   cover closes it.
+- Does a cover "move", in rule 6, when it tilts with the spine as the stacks shift? Here only turning
+  counts.
+- Should rule 5 hold of the covers too? Here the hinged edge of a cover that slopes down can overlap
+  the sheets' roots, within some millimeters of the hinge.
 
 ## Rules that must always hold
 1. Every sheet carries its own two consecutive pages.

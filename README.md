@@ -48,17 +48,39 @@ sheets are turned one at a time, and more are riffled.
 Lengths are in millimeters, from the top left corner of the page as it's read. A color is `#rrggbb`.
 
 ## What's proved
-These are about the timeline, which says where each leaf is in each frame.
+For every book, list of pauses and frame rate, of the timeline that says where each leaf is:
 - Every sheet has its own two consecutive pages, and no page is on two faces.
 - The leaves on the left, in the air and on the right add up to the book. Those in the air are the
-  ones between the stacks, and none overtakes another. A cover is only ever in the air alone.
-- Each pause gets its own run of frames, in the order asked, that lasts at least as long as asked.
-  In all of those frames nothing is in the air, and the page is on top of a stack.
+  ones between the stacks, and none overtakes another. A cover is only ever in the air alone, and
+  only a riffle has two leaves in the air.
+- Each pause gets its own run of frames, in the order asked, that lasts as long as asked, rounded up
+  to whole frames. In all of those frames nothing is in the air, and the page is on top of a stack.
+- The film starts closed. Each move starts where and when the last move or pause ended, and heads
+  for the next pause without passing it. Up to three sheets are turned singly, and more are riffled.
+- Every frame is in one move or one pause, and a frame of a move shows it at that frame's time.
+- Within a move, no leaf goes the wrong way or jumps. At two frames a second or more, no leaf gets
+  from one stack to the other without a frame in the air. At one, a riffled sheet can.
+
+Of saving:
+- `render` saves the frames in order, each with the picture that's painted for its own pose, and
+  doesn't succeed unless it has saved them all. With `--frame` it saves just that one.
+- It removes nothing until the whole film is saved, and then only names of later frames.
+
+The proofs stop at the pose: they say nothing of what's in its picture. They start from the book as
+it was read, and take a frame's file name as given.
 
 ## What's only tested
-- That the pictures follow the timeline: the right artwork is on each side, and is never mirrored.
-- That paper doesn't stretch, jump or pass through its neighbor, and that covers don't bend.
-- The choice between turns and riffles, the stacks' thickness, the shadows, reading the book file and
-  saving the frames.
+On generated books of up to 100,000 pages, from 10 to 2000 mm each way:
+- Each sheet is drawn as itself, in its own place along the spine, and no facet is mirrored.
+- Each drawn stack holds the paper of its sheets, from its cover up to its top sheet.
+- Paper doesn't stretch, jump, or pass through another sheet or a stack. Covers don't bend.
 
-Indexes and arithmetic that aren't proved safe are checked at run time.
+On examples:
+- In the finished pixels, the right artwork is on each side and is never mirrored: at rest, in a
+  single turn, in a riffle and on a moving cover. Words read from left to right.
+- How paper curls, the pace of a riffle, the shading and the shadows.
+- Reading the book file and the options, the text of `plan`, and the names of the files.
+
+## What's checked at run time
+Indexes and arithmetic that aren't proved safe, and that a book pauses only on pages that it has.
+The limits in package.stet keep the program to the book file and the folder that you name.
