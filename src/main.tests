@@ -1,5 +1,7 @@
 // These tests run the real main on a simulated machine.
-import server/scenarios { CommandResult, read_file, read_file_bytes, run_command, write_file }
+import server/scenarios {
+  CommandResult, main_host, read_file, read_file_bytes, run_command, write_file,
+}
 
 fn with_tool(scene: fn()) {
   files = [
@@ -107,6 +109,23 @@ test "a shorter film removes the end of a longer one, and nothing else" with sce
     expect run_command("render short out {tiny}").exit_code == 0
     expect frame("out", 22) is not none and frame("out", 23) is none and frame("out", 60) is none
     for name in others { expect read_file("out/{name}") == "mine" }
+  })
+}
+
+fn make_folder(path: Str) {
+  main_host().edit_disk(disk => { disk.folders[path] = true })
+}
+
+fn is_folder(path: Str) -> Bool { main_host().edit_disk(disk => disk.is_folder(path)) }
+
+test "a folder that's named like a later frame is left alone" with scenarios {
+  with_tool(() => {
+    make_folder("out/frame-00030.ppm")
+    write_file("out/frame-00040.ppm/notes", "mine")
+    write_file("out/frame-00050.ppm", "earlier")
+    expect run_command("render short out {tiny}") == CommandResult { stdout: "saved 22 frames\n" }
+    expect is_folder("out/frame-00030.ppm") and read_file("out/frame-00040.ppm/notes") == "mine"
+    expect frame("out", 50) is none
   })
 }
 
