@@ -7,6 +7,7 @@ fn with_tool(scene: fn()) {
   files = [
     ("tour", "pages 20\npause 2 1\npause 19 0.5\npause back 1\npause 17 1\npause front 1\n"),
     ("short", "pages 4\ndraw 3\ndisc #ff0000 70 100 60\npause 3 1.1\npause 1 0.1\n"),
+    ("shut", "pages 2\npause front 0.5\n"),
     ("bad", "pages 2\n\npause 1 soon\n"),
     ("empty", ""),
   ]
@@ -126,6 +127,49 @@ test "a folder that's named like a later frame is left alone" with scenarios {
     expect run_command("render short out {tiny}") == CommandResult { stdout: "saved 22 frames\n" }
     expect is_folder("out/frame-00030.ppm") and read_file("out/frame-00040.ppm/notes") == "mine"
     expect frame("out", 50) is none
+  })
+}
+
+type Kind = file | empty_folder | full_folder
+type Spelling = exact | unpadded | overpadded | other_suffix
+
+fn Spelling.of_frame(self, number: Int) -> Text {
+  match self {
+    :exact => "frame-{number.zero_pad(5)}.ppm"
+    :unpadded => "frame-{number}.ppm"
+    :overpadded => "frame-{number.zero_pad(6)}.ppm"
+    :other_suffix => "frame-{number.zero_pad(5)}.ppm.bak"
+  }
+}
+
+test "whatever a folder holds, a film takes the place of its frames and of nothing else" (
+  drawn: List<(u8, Spelling, Kind)>,
+) with scenarios {
+  // The film has two frames. A folder that stands in the way of one has a test of its own.
+  var entries = Map<Text, (Kind, Bool)>()
+  for (number, spelling, kind) in drawn.first_items(12) {
+    if spelling is :exact and 1 <= number <= 2 { continue }
+    is_old_frame = spelling is :exact and kind is :file and number > 2
+    entries["out/{spelling.of_frame(Int(number))}"] = (kind, is_old_frame)
+  }
+
+  with_tool(() => {
+    for path, (kind, _) in entries {
+      match kind {
+        :file => write_file(path, "mine")
+        :empty_folder => make_folder(path)
+        :full_folder => write_file("{path}/frame-00009.ppm", "mine")
+      }
+    }
+
+    expect run_command("render shut out {tiny}") == CommandResult { stdout: "saved 2 frames\n" }
+    for path, (kind, is_old_frame) in entries {
+      match kind {
+        :file => expect read_file(path) == if is_old_frame { none } else { "mine" }
+        :empty_folder => expect is_folder(path)
+        :full_folder => expect read_file("{path}/frame-00009.ppm") == "mine"
+      }
+    }
   })
 }
 
