@@ -33,4 +33,4 @@
 - Shapes are cut off at the edge of the page. A rectangle or a polygon is drawn half a pixel larger,
   so that no paper shows between two that meet.
 - After saving a whole film, `render` removes the folder's files that are named as later frames
-  would be. It touches no other file, and with `--frame` it removes nothing.
+  would be. It touches no other file and no folder, and with `--frame` it removes nothing.

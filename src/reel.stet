@@ -56,7 +56,7 @@ pub fn save_all(book: Book, film: Film, format: Format, folder: Path) {
   // Nothing is removed until the whole film is saved, and then only the names of later frames.
   claim before io.remove(_, _) { save.calls.size == film.frames() and save never failed }
   claim before remove(_, name) { number_of(name) is some(number) and number > film.frames() }
-  claim never uses files except [io.make_folders, save, io.list_names, remove]
+  claim never uses files except [io.make_folders, save, io.list, remove]
 
   io.make_folders(folder)
   var picture = List<u8>()
@@ -73,7 +73,8 @@ pub fn save_all(book: Book, film: Film, format: Format, folder: Path) {
   }
 
   // The end of an earlier, longer film would otherwise play on after this one.
-  for name in io.list_names(folder) {
-    if number_of(name) is some(number) and number > film.frames() { remove(folder, name) }
+  for entry in io.list(folder) {
+    is_later = number_of(entry.name) is some(number) and number > film.frames()
+    if is_later and entry.stat.kind is not :folder { remove(folder, entry.name) }
   }
 }
