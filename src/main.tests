@@ -3,11 +3,13 @@ import server/scenarios {
   CommandResult, main_host, read_file, read_file_bytes, run_command, write_file,
 }
 
+const shut_book = "pages 2\npause front 0.5\n"
+
 fn with_tool(scene: fn()) {
   files = [
     ("tour", "pages 20\npause 2 1\npause 19 0.5\npause back 1\npause 17 1\npause front 1\n"),
     ("short", "pages 4\ndraw 3\ndisc #ff0000 70 100 60\npause 3 1.1\npause 1 0.1\n"),
-    ("shut", "pages 2\npause front 0.5\n"),
+    ("shut", shut_book),
     ("bad", "pages 2\n\npause 1 soon\n"),
     ("empty", ""),
   ]
@@ -170,6 +172,16 @@ test "whatever a folder holds, a film takes the place of its frames and of nothi
         :full_folder => expect read_file("{path}/frame-00009.ppm") == "mine"
       }
     }
+  })
+}
+
+test "a book file that's named like a frame isn't lost" with scenarios {
+  path = each("out/frame-00001.ppm", "out/frame-00050.ppm")
+  with_tool(() => {
+    write_file(path, shut_book)
+    ended = run_command("render {path} out {tiny}")
+    expect read_file(path) == shut_book
+    expect ended == refusal(2, "the book file is in the folder, and is named like a frame")
   })
 }
 
