@@ -1,4 +1,5 @@
 // These tests run the real main on a simulated machine.
+import file_details
 import server/scenarios {
   CommandResult, main_host, read_file, read_file_bytes, run_command, write_file,
 }
@@ -182,6 +183,29 @@ test "a book file that's named like a frame isn't lost" with scenarios {
     ended = run_command("render {path} out {tiny}")
     expect read_file(path) == shut_book
     expect ended == refusal(2, "the book file is in the folder, and is named like a frame")
+  })
+}
+
+test "render never changes its book file, by whatever path it's given" with scenarios {
+  (path, is_refused) = each(
+    ("out/frame-00002.ppm", true),
+    ("out/frame-00003.ppm", true),
+    ("out/frame-00000.ppm", false),
+    ("out/book", false),
+    ("out/inner/frame-00002.ppm", false),
+    ("frame-00002.ppm", false),
+  )
+  book = each(path, "out/../{path}", "book-link")
+  options = "{each("out", "./out/", "out-link")} {tiny} {each("", "--frame 2")}"
+  with_tool(() => {
+    write_file(path, shut_book)
+    write_file("out/notes", "mine")
+    file_details.make_symlink(system.any_path(path), "book-link")
+    file_details.make_symlink("out", "out-link")
+    ended = run_command("render {book} {options}")
+    expect read_file(path) == shut_book
+    expect ended.exit_code == if is_refused { 2 } else { 0 }
+    if is_refused { expect frame("out", 1) is none }
   })
 }
 
