@@ -34,3 +34,4 @@
   so that no paper shows between two that meet.
 - After saving a whole film, `render` removes the folder's files that are named as later frames
   would be. It touches no other file and no folder, and with `--frame` it removes nothing.
+- `render` refuses a book file that's in the output folder under a frame's name.

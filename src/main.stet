@@ -41,7 +41,13 @@ fn print(text: Str) {
   io.with_stdout(add => add(text)) catch e { fail Failure.write_failed("{e}") }
 }
 
-fn save_frames(book: Book, fps: FrameRate, folder: Path, wanted: Render) {
+fn save_frames(file: cli.File, fps: FrameRate, folder: Path, wanted: Render) {
+  book = read_book(file)
+  is_at_risk = reel.is_in_the_way(file.path(), folder) catch e { fail Failure.write_failed("{e}") }
+  if is_at_risk {
+    fail Failure.bad_input("the book file is in the folder, and is named like a frame")
+  }
+
   film = Film.plan(book.binding, book.pauses, fps)
   format = reel.Format { width: wanted.width, height: wanted.height }
   if wanted.frame is some(number) {
@@ -64,8 +70,7 @@ fn run(options: Options) {
       book = read_book(file)
       print(storyboard.describe(Film.plan(book.binding, book.pauses, options.fps), book.pauses))
     }
-    :render(file, folder, wanted) =>
-      save_frames(read_book(file), options.fps, folder.path(), wanted)
+    :render(file, folder, wanted) => save_frames(file, options.fps, folder.path(), wanted)
   }
 }
 

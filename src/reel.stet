@@ -16,6 +16,14 @@ fn number_of(name: Str) -> Int? {
   if name == file_name(number) { number } else { none }
 }
 
+// Whether some film that's saved in the folder would replace or remove this file.
+pub fn is_in_the_way(file: Path, folder: Path) -> Bool {
+  // A pipe has no real path.
+  path = io.real_path(file) catch io.Error { reason: :missing, .. } { return false }
+  name = path.cut_last('/').1 else path
+  number_of(name) is some(number) and number >= 1 and io.is_same_file(file, "{folder}/{name}")
+}
+
 // Frames can be made again, so they aren't worth the wait for a sync.
 fn save(folder: Path, number: Int, picture: [u8]) {
   claim before io.save(_, bytes) { bytes == picture }

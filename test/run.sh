@@ -21,3 +21,7 @@ while read -r first last _; do
   cksum < "$(frame "$first")" >> sums
 done < pauses
 test "$(sort -u sums | wc -l)" -eq 7
+
+# A book that comes through a pipe has no path to compare with the folder's.
+cat "$book" | "$PROGRAM" render /dev/stdin piped --width 160 --height 120 --frame 195
+cmp piped/frame-00195.ppm "$(frame 195)"
