@@ -30,6 +30,11 @@ pub type Film {
     every scene in leg.scenes { scene.move.heads_for(leg.opening) }
   }
 
+  // The whole distance to a pause decides between single turns and a riffle.
+  claim every leg in @legs {
+    every scene in leg.scenes { scene.move.goes_all_the_way(leg.opening) }
+  }
+
   // The book is closed in frame 0, and each leg takes up where and when the one before it ended.
   claim if @legs.size > 0 { @legs[0].continues(0, 0) }
   claim every i in 1..@legs.size { @legs[i].continues(@legs[i - 1].opening, @legs[i - 1].end) }
@@ -91,6 +96,7 @@ fn plan_leg(binding: Binding, from: Size, start: Size, pause: Pause, fps: FrameR
   claim result.opening <= binding.leaves() and start <= result.arrival < result.end
   claim every scene in result.scenes { scene.move.binding == binding and scene.fits_its_move(fps) }
   claim every scene in result.scenes { scene.move.heads_for(result.opening) }
+  claim every scene in result.scenes { scene.move.goes_all_the_way(result.opening) }
   claim result.continues(from, start) and in_order(result.scenes, start, result.arrival)
 
   goal = binding.opening_for(pause.face)

@@ -89,14 +89,16 @@ pub type Move {
 
 pub spec fn Move.heads_for(self, goal: Int) -> Bool { @from < @to <= goal or goal <= @to < @from }
 
+// Whether it stops only at the goal or beside a cover, so that it splits no riffle into turns.
+pub spec fn Move.goes_all_the_way(self, goal: Int) -> Bool {
+  @to == goal or @to == 1 or @to == @binding.leaves() - 1
+}
+
 // Returns the first move on the way to an opening. It stops short if there's a cover to turn.
 pub fn Move.toward(binding: Binding, from: Int, goal: Int) -> Move {
   require 0 <= from <= binding.leaves(), 0 <= goal <= binding.leaves(), from != goal
   claim result.binding == binding and result.from == from
-  claim result.heads_for(goal)
-
-  // It stops only at the goal or beside a cover, so a long way is never split into single turns.
-  claim result.to == goal or result.to == 1 or result.to == binding.leaves() - 1
+  claim result.heads_for(goal) and result.goes_all_the_way(goal)
 
   (next, first_leaf) = if from < goal { (from + 1, from) } else { (from - 1, from - 1) }
   if binding.is_cover(first_leaf) {
