@@ -371,3 +371,21 @@ test "a sheet that has just lifted, or nearly landed, hides the page below it" {
     expect find(picture, hidden) is none and find(picture, shown) is not none
   }
 }
+
+// At the fold of a curl, one pixel sees two facets that are nearly parallel, from opposite sides.
+test "a pixel that sees both sides of a sheet mixes its two pages" {
+  book =
+    inked_book(page => "rect {if page == 1 { Ink.red.hex } else { Ink.green.hex }} 0 0 148 210")
+  camera = Camera(Pose.flat(book.binding, 1), book.stock, vec2(F64(width), F64(height)))
+  [a, b, c] = [vec2(0.0, 0.0), vec2(148.0, 0.0), vec2(74.0, 210.0)].map(place => {
+    model.Corner { position: vec3(place.x, place.y, 0.0), normal: vec3(0.0, 0.0, 1.0), place }
+  }) else panic("a triangle has three corners")
+
+  triangles = [[a, b, c], [a, c, b]].map(corners => Triangle { corners, finish: :print(1) })
+  sides = triangles.map(triangle => triangle.side_seen_from(camera.eye))
+  stage = Stage { book, camera, triangles, sides, shadows: ShadowMap(triangles, 16) }
+
+  pixel = camera.project(vec3(74.0, 70.0, 0.0)).xy()
+  color = stage.pixel_color(pixel, [0, 0, 0, 0, 0, 0, 1, 1, 1])
+  expect color.g > 0.0 and F64(color.r / color.g).is_near(2.0, 0.2)
+}
