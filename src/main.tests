@@ -230,3 +230,14 @@ test "a frame that can't be saved is reported, and then nothing is removed" with
     expect read_file("out/frame-00023.ppm") == "earlier"
   })
 }
+
+test "a full disk is reported, and leaves the earlier film's frames whole" with scenarios {
+  with_tool(() => {
+    expect run_command("render short out {tiny}").exit_code == 0
+    earlier = List.filled_by(22, i => frame("out", i + 1))
+    main_host().edit_disk(disk => { disk.free_bytes = 100 })
+    expect run_command("render shut out {tiny}")
+      == refusal(3, "\"out/frame-00001.ppm\": the disk is full")
+    expect List.filled_by(22, i => frame("out", i + 1)) == earlier
+  })
+}
