@@ -62,12 +62,13 @@ For every book, list of pauses and frame rate, of the timeline that says where e
   from one stack to the other without a frame in the air. At one, a riffled sheet can.
 
 Of saving:
-- `render` saves the frames in order, each with the picture that's painted for its own pose, and
-  doesn't succeed unless it has saved them all. With `--frame` it saves just that one.
+- `render` saves the frames in order, each under its own name and with the picture that's painted
+  for its own pose, and doesn't succeed unless it has saved them all. With `--frame` it saves just
+  that one.
 - It removes nothing until the whole film is saved, and then only names of later frames.
 
-The proofs stop at the pose: they say nothing of what's in its picture. They start from the book as
-it was read, and take a frame's file name as given.
+The proofs stop at the pose: they say nothing of what's in its picture. They start from the book and
+the options as the command hands them over, and take the spelling of a frame's path as given.
 
 ## What's only tested
 On generated books of up to 100,000 pages, from 10 to 2000 mm each way:
@@ -75,11 +76,16 @@ On generated books of up to 100,000 pages, from 10 to 2000 mm each way:
 - Each drawn stack holds the paper of its sheets, from its cover up to its top sheet.
 - Paper doesn't stretch, jump, or pass through another sheet or a stack. Covers don't bend.
 
+On generated folders:
+- All of an earlier film's later frames are removed, and folders are left alone.
+
 On examples:
 - In the finished pixels, the right artwork is on each side and is never mirrored: at rest, in a
   single turn, in a riffle and on a moving cover. Words read from left to right.
 - How paper curls, the pace of a riffle, the shading and the shadows.
-- Reading the book file and the options, the text of `plan`, and the names of the files.
+- Reading the book file, reading and handing over the options, the text of `plan`, and the names of
+  the files.
+- `render` never replaces or removes its own book file.
 
 ## What's checked at run time
 Indexes and arithmetic that aren't proved safe, and that a book pauses only on pages that it has.
