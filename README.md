@@ -12,6 +12,7 @@ stiff, and the spine rolls over as one stack grows and the other shrinks.
 `plan` lists the moves and pauses with their frames. `render` saves frame-00001.ppm and so on, at
 800 by 600 and 24 a second unless you give `--width`, `--height` or `--fps`. A frame of that size
 takes 1.4 MB, so the example's 462 take 665 MB. A whole film replaces any earlier one in its folder.
+Names take a sixth digit past 99999, so give a player `frame-%05d.ppm`: `*` lists those out of order.
 The exit code is 2 for a bad book or option, and 3 if the output can't be written.
 
 ## A book file
@@ -26,8 +27,9 @@ The exit code is 2 for a bad book or option, and 3 if the output can't be writte
       disc #f2b63c 74 80 30
       text #1f4463 10 74 150 Hello
 
-The film begins with the book closed, and visits the pauses in order, forward or back. Up to three
-sheets are turned one at a time, and more are riffled.
+The film begins with the book closed, and visits the pauses in order, forward or back. It ends with
+the last pause, so it closes the book only if that's on `front` or `back`. Up to three sheets are
+turned one at a time, and more are riffled.
 
 | Line | Meaning |
 |-|-|
