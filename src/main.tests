@@ -55,6 +55,14 @@ test "a bad book or option is refused" with scenarios {
   })
 }
 
+test "a book that's thicker than its pages are wide gets no plan" with scenarios {
+  with_tool(() => {
+    write_file("thick", "pages 5000\npause 2501 1\n")
+    expect run_command("plan thick")
+      == refusal(2, "the sheets together are 500 mm thick, but the pages are only 148 mm wide")
+  })
+}
+
 const tiny = "--fps 4 --width 32 --height 24"
 
 fn frame(folder: Str, number: Int) -> List<u8>? {
