@@ -15,14 +15,40 @@ pub data Stock {
   stiffness: Stiffness = 4,
 }
 
+// A sheet's thickness isn't rounded, so it has places for every digit that its float prints.
+type SheetThickness = Decimal(18)
+type Millimeters = Decimal(3)
+
+// Whether the sheets together are no thicker than a page is wide, to the nearest 0.001 mm.
+pub spec fn can_be_bound(binding: Binding, stock: Stock) -> Bool {
+  SheetThickness.from_float(stock.thickness, :half_up) is some(sheet)
+    and Millimeters.from_float(stock.width, :half_up) is some(width)
+    and binding.sheets() * sheet.units < width.units * 1_000_000_000_000_000 + 500_000_000_000_000
+}
+
 // A face that has no artwork is blank.
-pub data Book {
+pub type Book {
+  pub readonly binding: Binding,
+  pub readonly stock: Stock,
+  pub readonly paper: Rgb,
+  pub readonly cloth: Rgb,
+  pub readonly artwork: Map<Face, Artwork>,
+  pub readonly pauses: List<Pause>,
+}
+  claim can_be_bound(@binding, @stock)
+
+pub fn Book.new(
   binding: Binding,
   stock: Stock,
   paper: Rgb,
   cloth: Rgb,
-  artwork: Map<Face, Artwork>,
-  pauses: List<Pause>,
+  take artwork: Map<Face, Artwork>,
+  take pauses: List<Pause>,
+) -> Book {
+  claim succeeds == can_be_bound(binding, stock)
+  claim if succeeds { result.binding == binding and identical(result.stock, stock) }
+
+  Book { binding, stock, paper, cloth, artwork, pauses }
 }
 
 pub fn ground_color(face: Face, paper: Rgb, cloth: Rgb) -> Rgb {

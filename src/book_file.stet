@@ -45,7 +45,7 @@ pub fn parse(text: Str) -> Book {
     artwork[drawing.face] = Artwork(vec2(stock.width, stock.height), ground, drawing.marks)
   }
 
-  Book { binding: Binding { pages }, stock, paper, cloth, artwork, pauses }
+  Book(Binding { pages }, stock, paper, cloth, artwork, pauses)
 }
 
 fn Draft.read_line(edit self, edit words: Fields) {

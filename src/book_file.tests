@@ -67,6 +67,40 @@ test "each range is accepted up to its ends, and no further" {
   for pages in [0, 100_001] { expect parse("pages {pages}") fails BadBook { line: 1, .. } }
 }
 
+// These lengths are in ten-thousandths of a millimeter, so that some fall on a tie.
+type FineThickness = Int where 100 <= it <= 50_000
+
+fn in_mm(length: Int) -> Text { "{length / 10_000}.{(length % 10_000).zero_pad(4)}" }
+
+test "a book is refused just when its sheets are thicker than its pages are wide" (
+  drawn: u16,
+  thickness: FineThickness,
+  is_odd: Bool,
+  is_tall: Bool,
+  first_line: u8,
+) {
+  // The widths are close to the sheets' thickness, and have to be from 10 to 2000 mm.
+  (fewest, most) = (100_012.ceil_div(thickness), min(19_999_988 / thickness, 50_000))
+  sheets = fewest + drawn % (most - fewest + 1)
+  block = sheets * thickness
+  for width in block - 12..=block + 12 {
+    lines = [
+      "pages {2 * sheets - if is_odd { 1 } else { 0 }}\npause 1 1",
+      "size {in_mm(width)} {if is_tall { 2000 } else { 10 }}",
+      "thickness {in_mm(thickness)}",
+    ]
+    text = List.filled_by(3, i => copy lines[(i + Int(first_line)) % 3]).join("\n")
+    (thick, wide) = ((block + 5) / 10, (width + 5) / 10)
+    if thick <= wide {
+      expect parse(text) succeeds
+    } else {
+      (a, b) = (F64(thick) / 1000.0, F64(wide) / 1000.0)
+      message = "the sheets together are {a} mm thick, but the pages are only {b} mm wide"
+      expect parse(text) fails BadBook { line: none, message }
+    }
+  }
+}
+
 test "the blank side after an odd last page can't be drawn on or paused on" {
   expect parse("pages 3\npause 3 1\ndraw 3") succeeds
   expect parse("pages 3\npause 3 1\n{each("draw 4", "pause 4 1")}") fails BadBook { line: 3, .. }

@@ -1,12 +1,19 @@
 import cli
 import io
 import system
-import ./book { Book }
+import ./book { Book, can_be_bound }
 import ./book_file { BadBook }
 import ./film { Film, FrameRate }
 import ./reel
 import ./render { Pixels }
 import ./storyboard
+
+// A film is only planned for a book that was read, and that can be bound. Saving one takes a Book.
+claim before Film.plan(binding, _, _) {
+  any book_file.parse(_) returned read {
+    read.binding == binding and can_be_bound(binding, read.stock)
+  }
+}
 
 // Animates a book being opened, leafed through and riffled.
 data Options {
