@@ -1,7 +1,6 @@
 # Notes
 
 ## Open questions
-- Should a book that's too thick for its pages to be read be refused? Here it isn't.
 - Should a thin `rect` fade as a thin `line` does? Here it's at least a pixel wide, even with a width
   of 0, so fine ruling looks far too dark. Fading it would let paper show where two thin ones meet.
 
@@ -13,6 +12,7 @@
 5. Paper doesn't stretch, and no sheet passes through another sheet or a stack. A cover may overlap
    them at its hinge.
 6. A cover doesn't bend, and turns only while no other leaf does. It may tilt as the stacks shift.
+7. No film is planned or saved for a book that's thicker than its pages are wide.
 
 ## Other rules
 - A page lies flat when nothing is in the air and nothing moves, even if it rolls into the gutter or
@@ -22,6 +22,8 @@
   same opening add up.
 - A book needs at least one pause. A setting, or a face's `draw`, may be given only once.
 - Stiffness changes how far paper curls, and not how long a turn takes.
+- A book's thickness is checked after everything else in its file. A length that's halfway between
+  two steps of 0.001 mm is rounded up.
 - A book curls less the thicker it is, and not at all once it's as thick as its pages are wide.
 - `--fps 1` is allowed, though a riffled sheet can then turn between two frames.
 - A riffle releases its sheets over about two seconds, but on average at least 30 ms and at most

@@ -49,6 +49,10 @@ turned one at a time, and more are riffled.
 
 Lengths are in millimeters, from the top left corner of the page as it's read. A color is `#rrggbb`.
 
+A book is refused if its sheets together are thicker than its pages are wide, to the nearest
+0.001 mm. The covers don't count, and an odd last page takes a whole sheet. So the default paper
+allows 1480 pages.
+
 ## What's proved
 For every book, list of pauses and frame rate, of the timeline that says where each leaf is:
 - Every sheet has its own two consecutive pages, and no page is on two faces.
@@ -62,6 +66,10 @@ For every book, list of pauses and frame rate, of the timeline that says where e
 - Every frame is in one move or one pause, and a frame of a move shows it at that frame's time.
 - Within a move, no leaf goes the wrong way or jumps. At two frames a second or more, no leaf gets
   from one stack to the other without a frame in the air. At one, a riffled sheet can.
+
+Of the limit on thickness:
+- No film is planned or saved for a book that's over it, and no other book is refused as too thick.
+  Turning the file's numbers into the exact lengths that are compared is only tested.
 
 Of saving:
 - `render` saves the frames in order, each under its own name and with the picture that's painted

@@ -17,7 +17,9 @@ pub data Stock {
 
 // A sheet's thickness isn't rounded, so it has places for every digit that its float prints.
 type SheetThickness = Decimal(18)
-type Millimeters = Decimal(3)
+pub type Millimeters = Decimal(3)
+
+pub data TooThick { thickness: Millimeters, width: Millimeters }
 
 // Whether the sheets together are no thicker than a page is wide, to the nearest 0.001 mm.
 pub spec fn can_be_bound(binding: Binding, stock: Stock) -> Bool {
@@ -48,7 +50,20 @@ pub fn Book.new(
   claim succeeds == can_be_bound(binding, stock)
   claim if succeeds { result.binding == binding and identical(result.stock, stock) }
 
+  // In floats, a book that's exactly as thick as it's wide could round to a thicker one.
+  sheet = SheetThickness.from_float(stock.thickness, :half_up) else panic("a sheet is 5 mm at most")
+  width = Millimeters.from_float(stock.width, :half_up) else panic("a page is 2 m at most")
+  thickness = stack_thickness(binding.sheets(), sheet)
+  if thickness > width { fail TooThick { thickness, width } }
+
   Book { binding, stock, paper, cloth, artwork, pauses }
+}
+
+fn stack_thickness(sheets: Size, sheet: SheetThickness) -> Millimeters {
+  require sheet > 0
+
+  microns = sheet.units.mul_div(sheets, 1_000_000_000_000_000, :half_up)
+  Millimeters.units(microns else panic("a book is 250 m at most"))
 }
 
 pub fn ground_color(face: Face, paper: Rgb, cloth: Rgb) -> Rgb {

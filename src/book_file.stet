@@ -3,7 +3,7 @@ import shading { Rgb, srgb }
 import vectors { vec2 }
 import ./art { Artwork, Mark, Shape }
 import ./binding { Binding, Face, PageCount, max_pages }
-import ./book { Book, Stock }
+import ./book { Book, Millimeters, Stock }
 import ./fields { Fields, Mistake, unexpected }
 import ./film { Pause }
 import ./lettering
@@ -45,8 +45,16 @@ pub fn parse(text: Str) -> Book {
     artwork[drawing.face] = Artwork(vec2(stock.width, stock.height), ground, drawing.marks)
   }
 
-  Book(Binding { pages }, stock, paper, cloth, artwork, pauses)
+  Book(Binding { pages }, stock, paper, cloth, artwork, pauses) catch e {
+    sheets = "the sheets together are {in_words(e.thickness)} thick"
+    fail BadBook {
+      line: none,
+      message: "{sheets}, but the pages are only {in_words(e.width)} wide",
+    }
+  }
 }
+
+fn in_words(length: Millimeters) -> Text { "{length.text().without_trailing_zeros()} mm" }
 
 fn Draft.read_line(edit self, edit words: Fields) {
   keyword = words.word("a keyword")

@@ -63,7 +63,7 @@ test "each range is accepted up to its ends, and no further" {
     }
   }
 
-  expect parse("pages 100000\npause 100000 1") succeeds
+  expect parse("pages 100000\npause 100000 1\nsize 2000 2000\nthickness 0.04") succeeds
   for pages in [0, 100_001] { expect parse("pages {pages}") fails BadBook { line: 1, .. } }
 }
 
@@ -99,6 +99,17 @@ test "a book is refused just when its sheets are thicker than its pages are wide
       expect parse(text) fails BadBook { line: none, message }
     }
   }
+}
+
+test "a book that's exactly as thick as it's wide is accepted, even on a tie" {
+  // As floats, 1533 sheets of 0.0105 mm would round up to 16.097, and the width down to 16.096.
+  expect parse("pages 3066\npause 1 1\nthickness 0.0105\nsize 16.0965 10") succeeds
+}
+
+test "any other mistake is reported before a book's thickness" {
+  expect parse("pages 5000\npause 5001 1") fails BadBook { line: 2, .. }
+  expect parse("pages 5000\npause 1 1\nstar") fails BadBook { line: 3, .. }
+  expect parse("pages 5000") fails BadBook { line: none, message: "there's no 'pause' line" }
 }
 
 test "the blank side after an odd last page can't be drawn on or paused on" {

@@ -63,6 +63,34 @@ test "a book that's thicker than its pages are wide gets no plan" with scenarios
   })
 }
 
+test "a book may be exactly as thick as its pages are wide, whatever its height" with scenarios {
+  (text, stdout) = each(
+    (
+      "pages 1480\npause 741 1\n",
+      """
+        1-36        open the front cover
+        37-318      riffle 370 sheets forward
+        319-342     pause on page 741
+        342 frames, 14.25 s at 24 a second
+
+        """,
+    ),
+    (
+      "pages 3000\nthickness 0.07\nsize 105 60\npause 1 1\n",
+      """
+        1-36        open the front cover
+        37-60       pause on page 1
+        60 frames, 2.50 s at 24 a second
+
+        """,
+    ),
+  )
+  with_tool(() => {
+    write_file("book", text)
+    expect run_command("plan book") == CommandResult { stdout }
+  })
+}
+
 const tiny = "--fps 4 --width 32 --height 24"
 
 fn frame(folder: Str, number: Int) -> List<u8>? {
@@ -214,6 +242,26 @@ test "render never changes its book file, by whatever path it's given" with scen
     expect read_file(path) == shut_book
     expect ended.exit_code == if is_refused { 2 } else { 0 }
     if is_refused { expect frame("out", 1) is none }
+  })
+}
+
+test "a book that's too thick makes, changes and removes nothing" with scenarios {
+  (text, thick, wide) = each(
+    ("pages 1481\npause 741 1\n", "148.2", "148"),
+    ("pages 200\npause 1 1\nthickness 1\nsize 99.9 300\n", "100", "99.9"),
+  )
+  message = "the sheets together are {thick} mm thick, but the pages are only {wide} mm wide"
+  with_tool(() => {
+    write_file("thick", text)
+    earlier = ["out/frame-00001.ppm", "out/frame-09999.ppm"]
+    for path in earlier { write_file(path, "earlier") }
+    expect run_command("plan thick") == refusal(2, message)
+    for options in ["new", "new --frame 1", "out", "out --frame 1"] {
+      expect run_command("render thick {options} {tiny}") == refusal(2, message)
+    }
+
+    expect not is_folder("new") and frame("out", 2) is none
+    for path in earlier { expect read_file(path) == "earlier" }
   })
 }
 
