@@ -81,7 +81,7 @@ The proofs stop at the pose: they say nothing of what's in its picture. They sta
 the options as the command hands them over, and take the spelling of a frame's path as given.
 
 ## What's only tested
-On generated books of up to 100,000 pages, from 10 to 2000 mm each way:
+On generated books of up to 100,000 pages, from 10 to 2000 mm each way and up to the thickest allowed:
 - Each sheet is drawn as itself, in its own place along the spine, and no facet is mirrored.
 - Each drawn stack holds the paper of its sheets, from its cover up to its top sheet.
 - Paper doesn't stretch, jump, or pass through another sheet or a stack. Covers don't bend.

@@ -13,9 +13,7 @@ fn exposed(pose: Pose, stock: Stock) -> List<Leaf> {
 fn expect_unstretched(now: Instant, x: u8, y: u8) {
   stock = now.stock()
   (out, up) = (stock.width * F64(x) / 255.0, stock.height * F64(y) / 255.0)
-
-  // In a book that's meters thick, a smaller step would be lost in the coordinates' rounding.
-  step = max(1e-6, 1e-9 * Spine(now.pose(), stock).thickness)
+  step = 1e-6
   for leaf in exposed(now.pose(), stock) {
     here = leaf.at(out, up)
     across = (leaf.at(out + step, up).position - here.position).scale(1.0 / step)
@@ -32,7 +30,7 @@ test "paper doesn't stretch, and its normal is square to it" (now: Instant, x: u
 
 test "paper doesn't stretch in the thickest book" {
   now = Instant {
-    format: :album,
+    format: :atlas,
     weight: :board,
     stiffness: 1,
     length: :longest,
@@ -78,7 +76,8 @@ test "no leaf passes through its neighbor" (now: Instant, y: u8) {
 
 test "the limpest paper clears both stacks all through a turn or a riffle" {
   format = each(Format.all)
-  stock = Stock { width: format.width, height: format.height, stiffness: 1 }
+  thickness = min(0.2, format.width / 60.0)
+  stock = Stock { width: format.width, height: format.height, thickness, stiffness: 1 }
   (from, goal) = each((1, 2), (30, 31), (61, 60), (2, 1), (20, 26), (61, 55))
   move = Move.toward(Binding { pages: 120 }, from, goal)
   for ms in 0..move.duration_ms() by 40 {
@@ -121,13 +120,13 @@ test "stiffer paper bends less, the foot curls more than the head, and covers do
 }
 
 test "a thicker book curls less, and not at all once it's as thick as its pages are wide" {
-  bends = [4, 50, 100, 147, 148, 300].map(sheets => {
+  bends = [4, 50, 100, 147, 148].map(sheets => {
     move = Move.toward(Binding { pages: 2 * sheets }, sheets / 2, sheets / 2 + 1)
     (pose, stock) = (move.pose(550), Stock { thickness: 1.0 })
     Leaf(pose, stock, Spine(pose, stock), sheets / 2).cone.curl.abs()
   })
 
-  expect bends[0] > bends[1] > bends[2] > bends[3] > 0.0 and bends[4..] == [0.0, 0.0]
+  expect bends[0] > bends[1] > bends[2] > bends[3] > 0.0 and bends[4] == 0.0
 }
 
 test "the corner leads in a single turn and trails in a riffle, forward or back" {

@@ -1,7 +1,8 @@
 // Generated books, caught at some moment of a move, and a search for curves that cross.
+import shading { black }
 import vectors { vec2 }
 import ./binding { Binding }
-import ./book { Stiffness, Stock }
+import ./book { Book, Stiffness, Stock }
 import ./motion { Move, Pose }
 import ./spine { Vec2 }
 
@@ -40,17 +41,28 @@ pub data Instant {
   time: u16,
 }
 
+// A book that would be too thick gets thinner paper, and if need be fewer pages, so that it's
+// exactly as thick as it's wide.
+fn Instant.binding(self) -> Binding {
+  most_sheets = (@format.width / Weight.tissue.thickness).round().to_int_clamped()
+  Binding { pages: min(Int(@pages) * @length.scale + 1, 2 * most_sheets) }
+}
+
 pub fn Instant.stock(self) -> Stock {
   Stock {
     width: @format.width,
     height: @format.height,
-    thickness: @weight.thickness,
+    thickness: min(@weight.thickness, @format.width / F64(@binding().sheets())),
     stiffness: @stiffness,
   }
 }
 
+test "every generated book can be bound" (now: Instant) {
+  expect Book(now.binding(), now.stock(), black, black, Map(), []) succeeds
+}
+
 pub fn Instant.move(self) -> Move {
-  binding = Binding { pages: Int(@pages) * @length.scale + 1 }
+  binding = @binding()
   openings = binding.leaves() + 1
   from = Int(@from) * @length.scale % openings
   Move.toward(binding, from, (from + 1 + Int(@distance) % (openings - 1)) % openings)

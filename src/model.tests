@@ -112,11 +112,12 @@ test "each stack holds the paper of its sheets, from its cover up to its top she
   expect_full_stacks(now.pose(), now.stock())
 }
 
-test "a stack that's thicker than its pages are wide holds no more and no less" {
-  (width, pages) = each((10.0, 31), (60.0, 2000), (10.0, 100_000))
+test "a stack in the thickest book holds no more and no less" {
+  (width, pages) = each((10.0, 31), (60.0, 2000), (10.0, 2000), (500.0, 100_000))
   binding = Binding { pages }
   opening = 1 + binding.sheets() * each(1, 5, 8) / 10
-  expect_full_stacks(Pose.flat(binding, opening), Stock { width, thickness: 1.0 })
+  thickness = width / F64(binding.sheets())
+  expect_full_stacks(Pose.flat(binding, opening), Stock { width, thickness })
 }
 
 // Where the plane at y cuts the triangles. Each piece is a hair short, so that a stack's fore edge
