@@ -389,3 +389,57 @@ test "a pixel that sees both sides of a sheet mixes its two pages" {
   color = stage.pixel_color(pixel, [0, 0, 0, 0, 0, 0, 1, 1, 1])
   expect color.g > 0.0 and F64(color.r / color.g).is_near(2.0, 0.2)
 }
+
+// The red light of each pixel, which adds up as ink does.
+fn reds(book: Book, pose: Pose, wide: Pixels = width, high: Pixels = height) -> List<F64> {
+  pixels = ppm(book, pose, wide, high)
+  List.filled_by(wide * high, i => {
+    F64(shading.srgb(u32(pixels[pixels.size - 3 * (wide * high - i)])).b)
+  })
+}
+
+// The share of the paper's light that the drawing takes from each pixel, in a frame of the default
+// size that lies open at pages 2 and 3.
+fn darkening(drawing: Str) -> List<F64> {
+  [blank, drawn] = ["", drawing].map(shapes => {
+    book = book_file.parse("pages 40\npause 3 1\n{shapes}")
+    reds(book, Pose.flat(book.binding, 2), 800, 600)
+  }) else panic("there are two pictures")
+
+  List.filled_by(blank.size, i => if drawn[i] == blank[i] {
+    0.0
+  } else {
+    1.0 - drawn[i] / blank[i]
+  })
+}
+
+fn total_in(shares: [F64], left: Int, right: Int, top: Int, bottom: Int) -> F64 {
+  List.filled_by(bottom - top, row => shares[(top + row) * 800..][left..right].sum()).sum()
+}
+
+fn repeated(count: Size, shape: fn(F64) -> Text) -> Text {
+  List.filled_by(count, i => shape(F64(i))).join("\n")
+}
+
+test "ruling is as faint with rectangles as with lines" {
+  lines = repeated(26, i => "line #2040a0 0.1 15 {20.05 + 7.0 * i} 133 {20.05 + 7.0 * i}")
+  rects = repeated(26, i => "rect #2040a0 15 {20.0 + 7.0 * i} 118 0.1")
+  shares = darkening("draw 2\n{lines}\ndraw 3\n{rects}")
+  expect (total_in(shares, 400, 800, 0, 600) / total_in(shares, 0, 400, 0, 600)).is_near(1.0, 0.25)
+  expect shares.all(share => share < 0.25)
+}
+
+test "a rectangle with no width is blank, a barcode is gray, and a band has no seams" {
+  bars = repeated(30, i => "rect #000000 {50.0 + 0.66 * i} 150 0.33 25")
+  lines = repeated(30, i => "line #000000 0.33 {50.165 + 0.66 * i} 100 {50.165 + 0.66 * i} 125")
+  band = repeated(40, i => "rect #c03020 {20.0 + 2.5 * i} 30 2.5 40")
+  shares = darkening("draw 2\nrect #000000 20 20 0 100\ndraw 3\n{bars}\n{lines}\n{band}")
+  expect total_in(shares, 0, 400, 0, 600) == 0.0
+
+  (with_lines, with_rects) =
+    (total_in(shares, 400, 800, 340, 430), total_in(shares, 400, 800, 430, 600))
+  expect (with_rects / with_lines).is_near(1.0, 0.25)
+
+  // This row runs along the middle of the band, whose ink has 57% of the paper's red.
+  expect shares[280 * 800..][445..610].all(share => share.is_near(0.43, 0.02))
+}
