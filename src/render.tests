@@ -443,3 +443,156 @@ test "a rectangle with no width is blank, a barcode is gray, and a band has no s
   // This row runs along the middle of the band, whose ink has 57% of the paper's red.
   expect shares[280 * 800..][445..610].all(share => share.is_near(0.43, 0.02))
 }
+
+// The leaf that's turning, and one of its faces, which is drawn on in gray over black.
+data Canvas { pose: Pose, leaf: Int, side: Side }
+
+// The side is the one that the camera sees at the middle of the page.
+fn Canvas.new(leaf: Int, ms: Int) -> Canvas {
+  pose = Move.toward(Binding { pages: 12 }, leaf, leaf + 1).pose(ms)
+  spot = Leaf(pose, Stock {}, Spine(pose, Stock {}), leaf).at(74.0, 105.0)
+  eye = Camera(pose, Stock {}, vec2(F64(width), F64(height))).eye
+  Canvas {
+    pose,
+    leaf,
+    side: if spot.normal.dot(eye - spot.position) > 0.0 { :recto } else { :verso },
+  }
+}
+
+fn Canvas.book(self, shapes: Str) -> Book {
+  face = match @pose.binding.face(@leaf, @side) {
+    :page(number) => "{number}"
+    :front => "front"
+    :inside_front => "inside-front"
+    :inside_back => "inside-back"
+    :back => "back"
+  }
+
+  book_file.parse("pages 12\npause 1 1\npaper #000000\ncloth #000000\ndraw {face}\n{shapes}")
+}
+
+fn Canvas.ink(self, shape: Str, numbers: [F64]) -> F64 {
+  drawn = "{shape} #c0c0c0 {numbers.map(number => "{number}").join(" ")}"
+  reds(@book(drawn), @pose).sum() - reds(@book(""), @pose).sum()
+}
+
+// How wide and how high a rectangle at this point has to be, to be one pixel across in the picture.
+// This measures the picture of a tiny square, and shares nothing with the painter but the camera.
+fn Canvas.pixel_at(self, point: Vec2) -> Vec2 {
+  book = @book("")
+  [corner, right, below] = [vec2(0.0, 0.0), vec2(0.001, 0.0), vec2(0.0, 0.001)].map(step => {
+    place = model.artwork_point(point + step, @side, book.stock)
+    seen_at(book, @pose, @leaf, place.x, place.y)
+  }) else panic("there are three points")
+
+  area = (right - corner).cross(below - corner).abs()
+  vec2((below - corner).length(), (right - corner).length()).scale(0.001 / area)
+}
+
+// Returns the ink of a rule drawn as a rectangle, and as a line.
+fn Canvas.rule_inks(self, middle: Vec2, is_upright: Bool, pen: F64, length: F64) -> (F64, F64) {
+  (size, along) = if is_upright {
+    (vec2(pen, length), vec2(0.0, length / 2.0))
+  } else {
+    (vec2(length, pen), vec2(length / 2.0, 0.0))
+  }
+
+  (low, start, end) = (middle - size.scale(0.5), middle - along, middle + along)
+  (
+    @ink("rect", [low.x, low.y, size.x, size.y]),
+    @ink("line", [pen, start.x, start.y, end.x, end.y]),
+  )
+}
+
+type Percent = Int where 0 <= it <= 100
+
+test "a rectangle of up to a pixel has the ink of a line, at rest or in the air" (
+  is_cover: Bool,
+  time: u16,
+  x: u8,
+  is_upright: Bool,
+  percent: Percent,
+  length: u8,
+) {
+  canvas = Canvas(if is_cover { 0 } else { 3 }, Int(time) * 137 % 1500)
+  middle = vec2(40.0 + F64(x) / 4.0, 105.0)
+  pixel = canvas.pixel_at(middle)
+
+  // Seen nearly edge on, a pixel covers more than any rule's width.
+  across = min(if is_upright { pixel.x } else { pixel.y }, 20.0)
+  pen = across * F64(100 - percent) / 100.0
+
+  // The shortest is a dot, which is a hair off square so that it has a direction, as its line does.
+  (rect, line) = canvas.rule_inks(middle, is_upright, pen, pen + 0.001 + F64(length) / 4.0)
+  expect (rect - line).abs() <= 0.25 * line
+}
+
+test "a rectangle with no width or no height draws nothing" (time: u16, x: u8, length: u8) {
+  canvas = Canvas(3, Int(time) * 137 % 1100)
+  for (wide, high) in [(0.0, F64(length)), (F64(length), 0.0)] {
+    expect canvas.ink("rect", [F64(x) / 2.0, 20.0, wide, high]) == 0.0
+  }
+}
+
+// A cover is flat, so its pixels are largest at a corner. The two insides take in every angle.
+test "rectangles of three pixels or more look like polygons, which leave no seams" (
+  time: u16,
+  extra: (u8, u8),
+) {
+  ms = Int(time) * 137 % 1500
+  canvas = Canvas(if Canvas(0, ms).side is :verso { 0 } else { 7 }, ms)
+  var pixel = vec2(0.0, 0.0)
+  for x in [0.0, 147.99] {
+    for y in [0.0, 209.99] { pixel = pixel.max(canvas.pixel_at(vec2(x, y))) }
+  }
+
+  size =
+    pixel.scale(3.0).min(vec2(10_000.0, 10_000.0)) + vec2(F64(extra.0), F64(extra.1)).scale(0.1)
+  var rects = "", polygons = ""
+  for (column, row) in [(0.0, 0.0), (-1.0, 0.0), (0.0, -1.0), (-1.0, -1.0)] {
+    a = vec2(74.0, 105.0) + vec2(column, row).times(size)
+    b = a + size
+    rects.add("rect #c0c0c0 {a.x} {a.y} {size.x} {size.y}\n")
+    polygons.add("polygon #c0c0c0 {a.x} {a.y} {b.x} {a.y} {b.x} {b.y} {a.x} {b.y}\n")
+  }
+
+  expect ppm(canvas.book(rects), canvas.pose, width, height)
+    == ppm(canvas.book(polygons), canvas.pose, width, height)
+}
+
+test "a large rectangle keeps its shape where it goes over the fold of a curl" {
+  canvas = Canvas(3, each(460, 500, 540))
+  [rect, polygon] = [
+    "rect #c0c0c0 16 12 122 110",
+    "polygon #c0c0c0 16 12 138 12 138 122 16 122",
+  ].map(shape => ppm(canvas.book(shape), canvas.pose, 400, 300)) else panic("there are two shapes")
+
+  expect rect == polygon
+}
+
+test "a rectangle gains weight gradually as it widens" {
+  (canvas, middle) = (Canvas(3, each(0, 300)), vec2(90.0, 105.0))
+  is_upright = each(false, true)
+  pixel = canvas.pixel_at(middle)
+  var before = 1.0
+  for tenths in 1..=35 {
+    pen = F64(tenths) / 10.0 * if is_upright { pixel.x } else { pixel.y }
+    (rect, line) = canvas.rule_inks(middle, is_upright, pen, 100.0)
+    expect (rect / line).is_near(before, 0.06)
+    before = rect / line
+  }
+}
+
+// Each of these goes from several pixels to less than one as its page turns.
+test "a rule doesn't flash as its page turns" {
+  pen = each(5.0, 10.0)
+  weights = List
+    .filled_by(55, frame => {
+      (rect, line) = Canvas(3, 20 * frame).rule_inks(vec2(90.0, 105.0), true, pen, 150.0)
+      if line > 0.0 { rect / line } else { none }
+    })
+    .filter_map(weight => weight)
+
+  expect weights.size > 45
+  for i in 1..weights.size { expect weights[i].is_near(weights[i - 1], 0.1) }
+}
