@@ -1,8 +1,7 @@
 # Notes
 
 ## Open questions
-- Should a thin `rect` fade as a thin `line` does? Here it's at least a pixel wide, even with a width
-  of 0, so fine ruling looks far too dark. Fading it would let paper show where two thin ones meet.
+None.
 
 ## Rules that must always hold
 1. Every sheet carries its own two consecutive pages.
@@ -13,6 +12,7 @@
    them at its hinge.
 6. A cover doesn't bend, and turns only while no other leaf does. It may tilt as the stacks shift.
 7. No film is planned or saved for a book that's thicker than its pages are wide.
+8. A fine rule is as light whether it's drawn as a line or as a rectangle.
 
 ## Other rules
 - A page lies flat when nothing is in the air and nothing moves, even if it rolls into the gutter or
@@ -29,8 +29,10 @@
 - A riffle releases its sheets over about two seconds, but on average at least 30 ms and at most
   170 ms apart. A quick one releases them unevenly.
 - Covers are 2.5 mm thick, and stand out 3 mm beyond the pages. Their artwork is the size of a page.
-- Shapes are cut off at the edge of the page. A rectangle or a polygon is drawn half a pixel larger,
-  so that no paper shows between two that meet.
+- Shapes are cut off at the edge of the page. A polygon, or a rectangle of at least three pixels each
+  way, is drawn half a pixel larger, so that no paper shows between two that meet.
+- A rectangle's pixels are counted in the picture, so it gets finer as its page turns edge on. A fine
+  one has a line's round ends, and runs along its longer side.
 - Where a polygon overlaps itself it's left open, as in the middle of a five-pointed star.
 - A sheet has no thickness in the air. Its stack loses that as it lifts, and gains it as it lands.
 - A `render` that fails or is stopped leaves the frames that it saved, and the rest of any earlier

@@ -49,6 +49,10 @@ turned one at a time, and more are riffled.
 
 Lengths are in millimeters, from the top left corner of the page as it's read. A color is `#rrggbb`.
 
+A `rect` that's a pixel across or less is as faint as a `line` of its width, and one with no width or
+no height draws nothing. From three pixels each way, no paper shows between two that meet, and in
+between its weight changes gradually. A very thin `polygon` is drawn heavy, at least a pixel wide.
+
 A book is refused if its sheets together are thicker than its pages are wide, to the nearest
 0.001 mm. The covers don't count, and an odd last page takes a whole sheet. So the default paper
 allows 1480 pages.
@@ -86,12 +90,17 @@ On generated books of up to 100,000 pages, from 10 to 2000 mm each way and up to
 - Each drawn stack holds the paper of its sheets, from its cover up to its top sheet.
 - Paper doesn't stretch, jump, or pass through another sheet or a stack. Covers don't bend.
 
+On generated rectangles, in the finished pixels of a leaf at any angle:
+- One of up to a pixel has the ink of a line, within a quarter, and one with no width has none.
+- On a cover, those of three pixels or more look like their polygons.
+
 On generated folders:
 - All of an earlier film's later frames are removed, and folders are left alone.
 
 On examples:
 - In the finished pixels, the right artwork is on each side and is never mirrored: at rest, in a
   single turn, in a riffle and on a moving cover. Words read from left to right.
+- A rectangle's weight changes gradually, and a band of wide ones has no seams.
 - How paper curls, the pace of a riffle, the shading and the shadows.
 - Reading the book file, reading and handing over the options, the text of `plan`, and the names of
   the files.

@@ -9,10 +9,15 @@ pub type Points = List<Point> where it.size >= 2
 pub type Shape =
   | disc(center: Point, radius: F64)
   | ring(center: Point, radius: F64, width: F64)
+  | rect(corner: Point, size: Point)
   | polygon(corners: Points)
   | line(points: Points, width: F64)
 
 pub data Mark { shape: Shape, color: Rgb }
+
+// How much of the page one pixel covers. Edges are smoothed over `blur`. A rectangle that's `size`
+// is one pixel across each way, which on a slanting page is far from square.
+pub data Pixel { blur: F64, size: Point }
 
 const max_grid = 24
 
@@ -50,15 +55,14 @@ fn cell_at(point: Point, size: Point, grid: Grid) -> (Int, Int) {
   (cell.x.to_int_clamped(0, grid - 1), cell.y.to_int_clamped(0, grid - 1))
 }
 
-// `blur` is how much of the page one pixel covers. Edges are smoothed over that width.
-pub fn Artwork.color_at(self, point: Point, blur: F64) -> Rgb {
+pub fn Artwork.color_at(self, point: Point, pixel: Pixel) -> Rgb {
   // A mark that's beyond its margin isn't listed, so no blur may reach further.
-  reach = min(blur, min(@size.x, @size.y) / F64(max_grid))
+  limited = Pixel { ..pixel, blur: min(pixel.blur, min(@size.x, @size.y) / F64(max_grid)) }
   (column, row) = cell_at(point, @size, @grid)
   var color = @ground
   for index in @cells[row * @grid + column] {
     mark = @marks[index]
-    color = color.mix(mark.color, F32(mark.shape.coverage(point, reach)))
+    color = color.mix(mark.color, F32(mark.shape.coverage(point, limited)))
   }
 
   color
@@ -68,6 +72,9 @@ fn Shape.bounds(self) -> (Point, Point) {
   match self {
     :disc(center, radius) => bounds_around([center], radius)
     :ring(center, radius, width) => bounds_around([center], radius + width / 2.0)
+
+    // A fine one has a line's round ends.
+    :rect(corner, size) => bounds_around([corner, corner + size], min(size.x, size.y) / 2.0)
     :polygon(corners) => bounds_around(corners, 0.0)
     :line(points, width) => bounds_around(points, width / 2.0)
   }
@@ -79,11 +86,13 @@ fn bounds_around(points: [Point], margin: F64) -> (Point, Point) {
   (low - vec2(margin, margin), high + vec2(margin, margin))
 }
 
-fn Shape.coverage(self, point: Point, blur: F64) -> F64 {
+fn Shape.coverage(self, point: Point, pixel: Pixel) -> F64 {
+  blur = pixel.blur
   match self {
     :disc(center, radius) => band_coverage((point - center).length(), 2.0 * radius, blur)
     :ring(center, radius, width) => band_coverage((point - center).length() - radius, width, blur)
     :line(points, width) => band_coverage(distance_to_path(point, points), width, blur)
+    :rect(corner, size) => rect_coverage(point - corner - size.scale(0.5), size, pixel)
     :polygon(corners) => {
       closing = distance_to_path(point, [corners[corners.size - 1], corners[0]])
       distance = min(closing, distance_to_path(point, corners))
@@ -92,6 +101,19 @@ fn Shape.coverage(self, point: Point, blur: F64) -> F64 {
       if encloses(corners, point) { 1.0 } else { max(1.0 - distance / blur, 0.0) }
     }
   }
+}
+
+// A rectangle is a solid core, traced by a pen. Up to one pixel across, the pen takes its width out
+// of the core, so that a fine rule is a line. From three pixels, the core is all of the rectangle
+// and the pen is as wide as the blur, so that it fades only outside its edge, as a polygon does.
+fn rect_coverage(from_middle: Point, size: Point, pixel: Pixel) -> F64 {
+  pixels = size.over(pixel.size)
+  fineness = ((3.0 - min(pixels.x, pixels.y)) / 2.0).clamp(0.0, 1.0)
+  from_core = fineness * min(size.x, size.y)
+  pen = from_core + (1.0 - fineness) * pixel.blur
+  core = size - if size.x < size.y { vec2(from_core, 0.0) } else { vec2(0.0, from_core) }
+  outside = (from_middle.abs() - core.scale(0.5)).max(vec2(0.0, 0.0))
+  band_coverage(outside.length(), pen, pixel.blur)
 }
 
 fn edge_coverage(outside_by: F64, blur: F64) -> F64 { (0.5 - outside_by / blur).clamp(0.0, 1.0) }

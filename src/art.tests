@@ -1,10 +1,11 @@
 import shading { black, gray, white }
+import ./helpers { square }
 
 const page: Point = vec2(100.0, 150.0)
 
 // How much white the shape puts on a black page.
 fn ink(shape: Shape, x: F64, y: F64, blur: F64 = 0.1) -> F32 {
-  Artwork(page, black, [Mark { shape, color: white }]).color_at(vec2(x, y), blur).r
+  Artwork(page, black, [Mark { shape, color: white }]).color_at(vec2(x, y), square(blur)).r
 }
 
 test "a disc is filled and a ring isn't" {
@@ -25,7 +26,8 @@ test "no paper shows between two polygons that meet" {
     Mark { shape: :polygon(corners), color: black }
   })
 
-  expect Artwork(page, white, marks).color_at(vec2(each(49.9, 50.0, 50.1), 75.0), 1.0) == black
+  expect Artwork(page, white, marks).color_at(vec2(each(49.9, 50.0, 50.1), 75.0), square(1.0))
+    == black
 }
 
 test "a line has round ends, may be a dot, and fades if it's thinner than a pixel" {
@@ -39,16 +41,19 @@ test "a line has round ends, may be a dot, and fades if it's thinner than a pixe
 test "a later mark covers an earlier one" {
   shape = Shape.disc(vec2(50.0, 50.0), 20.0)
   artwork = Artwork(page, black, [Mark { shape, color: white }, Mark { shape, color: gray(0.5) }])
-  expect artwork.color_at(vec2(50.0, 50.0), 0.1) == gray(0.5)
+  expect artwork.color_at(vec2(50.0, 50.0), square(0.1)) == gray(0.5)
 }
 
 test "the cells hide no part of a shape" (a: (u8, u8), b: (u8, u8), width: u8, y: u8, filler: u8) {
   start = vec2(F64(a.0) - 50.0, F64(a.1) - 50.0)
   end = vec2(F64(b.0), F64(b.1))
+  pixel = Pixel { blur: 4.0, size: vec2(12.0, 3.0) }
   for shape in [
     Shape.disc(start, F64(width)),
     :ring(start, F64(b.0), F64(width)),
     :line([start, end], F64(width)),
+    :rect(start, end),
+    :rect(start, vec2(F64(width) / 8.0, end.y)),
     :polygon([start, end, vec2(F64(width), 75.0)]),
   ] {
     // The marks below it are black, and only make the grid finer.
@@ -56,7 +61,7 @@ test "the cells hide no part of a shape" (a: (u8, u8), b: (u8, u8), width: u8, y
     artwork = Artwork(page, black, below + [Mark { shape, color: white }])
     for x in 0..100 {
       point = vec2(F64(x), F64(y % 150))
-      expect artwork.color_at(point, 4.0).r == F32(shape.coverage(point, 4.0))
+      expect artwork.color_at(point, pixel).r == F32(shape.coverage(point, pixel))
     }
   }
 }

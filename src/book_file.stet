@@ -125,11 +125,7 @@ type ShapeName = rect | disc | ring | polygon | line | text
 
 fn read_shapes(name: ShapeName, edit words: Fields) -> List<Shape> {
   match name {
-    :rect => {
-      low = words.point()
-      high = low + vec2(words.length("a width"), words.length("a height"))
-      [:polygon([low, vec2(high.x, low.y), high, vec2(low.x, high.y)])]
-    }
+    :rect => [:rect(words.point(), vec2(words.length("a width"), words.length("a height")))]
     :disc => [:disc(words.point(), words.length("a radius"))]
     :ring => {
       width = words.length("a pen width")

@@ -1,3 +1,5 @@
+import ./helpers { square }
+
 const sample = """
   pages 6  // A comment.
   thickness 0.5
@@ -24,7 +26,7 @@ test "settings and pauses are read, wherever they stand" {
   expect read.stock == Stock { width: 100.0, height: 150.0, thickness: 0.5, stiffness: 9 }
   expect read.pauses
     == [Pause { face: :page(5), ms: 1100 }, Pause { face: :inside_front, ms: 2000 }]
-  expect read.artwork[:back].color_at(vec2(1.0, 1.0), 0.1) == srgb(0x102030)
+  expect read.artwork[:back].color_at(vec2(1.0, 1.0), square(0.1)) == srgb(0x102030)
 }
 
 test "every pause is kept, in order and to the millisecond" (wishes: List<(u8, u32)>) {
@@ -138,7 +140,7 @@ test "each face gets its own shapes, with later ones on top" {
     (1, 5.0, 0x00ff00),
     (1, 15.0, 0xf7f1e3),
   ] {
-    color = read.artwork[:page(page)].color_at(vec2(x, 10.0), 0.1)
+    color = read.artwork[:page(page)].color_at(vec2(x, 10.0), square(0.1))
     expect color.to_srgb().opaque().to_bytes() == srgb(u32(hex)).to_srgb().opaque().to_bytes()
   }
 }
@@ -155,7 +157,7 @@ test "each shape lands where it was put" {
     (86.8, 132.0, 0xffff00),
     (30.5, 110.0, 0xffffff),
   ] {
-    color = read.artwork[:page(3)].color_at(vec2(x, y), 0.1)
+    color = read.artwork[:page(3)].color_at(vec2(x, y), square(0.1))
     expect color.to_srgb().opaque().to_bytes() == srgb(u32(hex)).to_srgb().opaque().to_bytes()
   }
 }

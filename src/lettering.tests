@@ -1,5 +1,6 @@
 import shading { black, white }
 import ./art { Artwork, Mark }
+import ./helpers { square }
 
 test "an L stands on its baseline, and is centered" {
   expect write("l", vec2(50.0, 20.0), 8.0)
@@ -47,7 +48,7 @@ fn specimen(characters: Str) -> Text {
   var text = ""
   for y in 1..=9 {
     rows = glyphs.map(glyph => {
-      inks = List.filled_by(7, x => glyph.color_at(vec2(F64(x + 1), F64(y)), 0.01).r)
+      inks = List.filled_by(7, x => glyph.color_at(vec2(F64(x + 1), F64(y)), square(0.01)).r)
       inks.map(ink => if ink > 0.0 { "#" } else { " " }).join("")
     })
 

@@ -2,6 +2,7 @@
 import parallel
 import shading { Rgb }
 import vectors { vec2, vec3 }
+import ./art { Pixel }
 import ./binding { Side }
 import ./book { Book }
 import ./camera { Camera }
@@ -18,6 +19,9 @@ pub type Pixels = Int where 16 <= it <= 8192
 // Each pixel has this many samples each way. The middle one comes first in the order of shading.
 const fineness = 3
 const sample_order = [4, 1, 3, 5, 7, 0, 2, 6, 8]
+
+// A step for measuring, in pixels. A whole one could leave a surface that's seen nearly edge on.
+const nudge = 0.001
 
 // The rows that one core paints at a time.
 const band_rows = 8
@@ -127,16 +131,29 @@ fn Stage.shade_table(self, pixel: Vec2) -> Rgb {
   color.times(light.on_table(@shadows.lit_share(position, vec3(0.0, 0.0, 1.0), pixel)))
 }
 
-// Finds where the pixel's ray meets the triangle, by Cramer's rule.
-fn Stage.hit(self, pixel: Vec2, index: Int) -> Hit {
-  triangle = @triangles[index]
+// Finds where the pixel's ray meets the triangle's plane, by Cramer's rule. Returns the shares of
+// the second and third corners, and the depth.
+fn Stage.meet(self, pixel: Vec2, triangle: Triangle) -> (F64, F64, F64) {
   [a, b, c] = triangle.corners
   ray = @camera.ray(pixel)
   (to_b, to_c) = (b.position - a.position, c.position - a.position)
   to_eye = @camera.eye - a.position
   (p, q) = (ray.cross(to_c), to_eye.cross(to_b))
   inverse = 1.0 / to_b.dot(p)
-  (b_share, c_share, depth) = (to_eye.dot(p) * inverse, ray.dot(q) * inverse, to_c.dot(q) * inverse)
+  (to_eye.dot(p) * inverse, ray.dot(q) * inverse, to_c.dot(q) * inverse)
+}
+
+fn Stage.place_at(self, pixel: Vec2, triangle: Triangle) -> Vec2 {
+  [a, b, c] = triangle.corners
+  (b_share, c_share, _) = @meet(pixel, triangle)
+  a.place + (b.place - a.place).scale(b_share) + (c.place - a.place).scale(c_share)
+}
+
+fn Stage.hit(self, pixel: Vec2, index: Int) -> Hit {
+  triangle = @triangles[index]
+  [a, b, c] = triangle.corners
+  ray = @camera.ray(pixel)
+  (b_share, c_share, depth) = @meet(pixel, triangle)
 
   smooth = a.normal + (b.normal - a.normal).scale(b_share) + (c.normal - a.normal).scale(c_share)
   normal = smooth.normalize_or_zero()
@@ -144,12 +161,19 @@ fn Stage.hit(self, pixel: Vec2, index: Int) -> Hit {
 
   // A pixel covers a long, thin patch of a slanting surface. This is the side of an equal square.
   blur = @camera.pixel_size_at(depth) / max(normal.dot(ray).abs(), 0.02).sqrt()
+
+  // The patch's size is how fast each coordinate of the page can change, from pixel to pixel. That
+  // has no bound at the fold of a curl, where it would make the largest rectangle count as fine.
+  place = @place_at(pixel, triangle)
+  across = (@place_at(pixel + vec2(nudge, 0.0), triangle) - place).scale(1.0 / nudge)
+  down = (@place_at(pixel + vec2(0.0, nudge), triangle) - place).scale(1.0 / nudge)
+  size = vec2(across.x.hypot(down.x), across.y.hypot(down.y)).map(side => min(side, 3.0 * blur))
   Hit {
     finish: triangle.finish,
     side: @sides[index],
     position: @camera.eye + ray.scale(depth),
     normal: if is_seen_from_behind { -normal } else { normal },
-    place: a.place + (b.place - a.place).scale(b_share) + (c.place - a.place).scale(c_share),
-    blur,
+    place,
+    pixel: Pixel { blur, size },
   }
 }

@@ -1,5 +1,6 @@
 // The color of each material, before any light falls on it.
 import shading { Rgb, noise, srgb }
+import ./art { Pixel }
 import ./binding { Side }
 import ./book { Book, Stock, ground_color }
 import ./curl { Vec3 }
@@ -9,21 +10,20 @@ import ./spine { Vec2 }
 const dark_oak = srgb(0x7a5a3e)
 const light_oak = srgb(0xa5815a)
 
-// What the eye finds at one pixel. `normal` is on the eye's side, and `blur` is how many
-// millimeters the pixel covers there.
-pub data Hit { finish: Finish, side: Side, position: Vec3, normal: Vec3, place: Vec2, blur: F64 }
+// What the eye finds at one pixel. `normal` is on the eye's side.
+pub data Hit { finish: Finish, side: Side, position: Vec3, normal: Vec3, place: Vec2, pixel: Pixel }
 
 pub fn color(book: Book, hit: Hit) -> Rgb {
   match hit.finish {
     :cloth => book.cloth
     :edges => {
-      shade = 0.84 + streaks(hit.place.x, hit.blur / book.stock.thickness)
+      shade = 0.84 + streaks(hit.place.x, hit.pixel.blur / book.stock.thickness)
       book.paper.map(level => level * F32(shade))
     }
     :print(leaf) => {
       face = book.binding.face(leaf, hit.side)
       printed = if book.artwork.get(face) is some(artwork) {
-        artwork.color_at(artwork_point(hit.place, hit.side, book.stock), hit.blur)
+        artwork.color_at(artwork_point(hit.place, hit.side, book.stock), hit.pixel)
       } else {
         ground_color(face, book.paper, book.cloth)
       }
@@ -37,7 +37,7 @@ pub fn color(book: Book, hit: Hit) -> Rgb {
 // A sheet has no thickness of its own, so a darker rim sets it off from the sheet behind.
 fn rim_shade(hit: Hit, stock: Stock) -> F64 {
   to_edge = min(stock.width - hit.place.x, min(hit.place.y, stock.height - hit.place.y))
-  1.0 - 0.35 * max(1.0 - to_edge / (1.6 * hit.blur), 0.0)
+  1.0 - 0.35 * max(1.0 - to_edge / (1.6 * hit.pixel.blur), 0.0)
 }
 
 // Sheets lie a little unevenly, singly and in bunches. A streak fades out as it gets too fine for
