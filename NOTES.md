@@ -29,10 +29,10 @@ None.
 - A riffle releases its sheets over about two seconds, but on average at least 30 ms and at most
   170 ms apart. A quick one releases them unevenly.
 - Covers are 2.5 mm thick, and stand out 3 mm beyond the pages. Their artwork is the size of a page.
-- Shapes are cut off at the edge of the page. A polygon, or a rectangle of at least three pixels each
-  way, is drawn half a pixel larger, so that no paper shows between two that meet.
-- A rectangle's pixels are counted in the picture, so it gets finer as its page turns edge on. A fine
-  one has a line's round ends, and runs along its longer side.
+- Shapes are cut off at the edge of the page. A polygon, or a rectangle of at least three pixels
+  each way, is drawn half a pixel larger, so that no paper shows between two that meet.
+- A rectangle's pixels are counted in the picture, so it gets finer wherever its page turns edge on.
+  A fine one has a line's round ends, and runs along its longer side.
 - Where a polygon overlaps itself it's left open, as in the middle of a five-pointed star.
 - A sheet has no thickness in the air. Its stack loses that as it lifts, and gains it as it lands.
 - A `render` that fails or is stopped leaves the frames that it saved, and the rest of any earlier

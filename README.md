@@ -12,8 +12,8 @@ stiff, and the spine rolls over as one stack grows and the other shrinks.
 `plan` lists the moves and pauses with their frames. `render` saves frame-00001.ppm and so on, at
 800 by 600 and 24 a second unless you give `--width`, `--height` or `--fps`. A frame of that size
 takes 1.4 MB, so the example's 462 take 665 MB. A whole film replaces any earlier one in its folder.
-Names take a sixth digit past 99999, so give a player `frame-%05d.ppm`: `*` lists those out of order.
-The exit code is 2 for a bad book or option, and 3 if the output can't be written.
+Names take a sixth digit past 99999, where `*` lists them out of order, so give a player
+`frame-%05d.ppm`. The exit code is 2 for a bad book or option, and 3 if the output can't be written.
 
 ## A book file
 
@@ -49,9 +49,9 @@ turned one at a time, and more are riffled.
 
 Lengths are in millimeters, from the top left corner of the page as it's read. A color is `#rrggbb`.
 
-A `rect` that's a pixel across or less is as faint as a `line` of its width, and one with no width or
-no height draws nothing. From three pixels each way, no paper shows between two that meet, and in
-between its weight changes gradually. A very thin `polygon` is drawn heavy, at least a pixel wide.
+A `rect` that's a pixel across or less is as faint as a `line` of its width, and one with no width
+or no height draws nothing. Its weight grows gradually up to three pixels each way, and from there
+no paper shows between two that meet. A very thin `polygon` is drawn heavy, at least a pixel wide.
 
 A book is refused if its sheets together are thicker than its pages are wide, to the nearest
 0.001 mm. The covers don't count, and an odd last page takes a whole sheet. So the default paper
@@ -85,7 +85,7 @@ The proofs stop at the pose: they say nothing of what's in its picture. They sta
 the options as the command hands them over, and take the spelling of a frame's path as given.
 
 ## What's only tested
-On generated books of up to 100,000 pages, from 10 to 2000 mm each way and up to the thickest allowed:
+On generated books of up to 100,000 pages, from 10 to 2000 mm each way, and as thick as is allowed:
 - Each sheet is drawn as itself, in its own place along the spine, and no facet is mirrored.
 - Each drawn stack holds the paper of its sheets, from its cover up to its top sheet.
 - Paper doesn't stretch, jump, or pass through another sheet or a stack. Covers don't bend.

@@ -17,7 +17,7 @@ pub data Mark { shape: Shape, color: Rgb }
 
 // How much of the page one pixel covers. Edges are smoothed over `blur`. A rectangle that's `size`
 // is one pixel across each way, which on a slanting page is far from square.
-pub data Pixel { blur: F64, size: Point }
+pub data Footprint { blur: F64, size: Point }
 
 const max_grid = 24
 
@@ -55,9 +55,9 @@ fn cell_at(point: Point, size: Point, grid: Grid) -> (Int, Int) {
   (cell.x.to_int_clamped(0, grid - 1), cell.y.to_int_clamped(0, grid - 1))
 }
 
-pub fn Artwork.color_at(self, point: Point, pixel: Pixel) -> Rgb {
+pub fn Artwork.color_at(self, point: Point, pixel: Footprint) -> Rgb {
   // A mark that's beyond its margin isn't listed, so no blur may reach further.
-  limited = Pixel { ..pixel, blur: min(pixel.blur, min(@size.x, @size.y) / F64(max_grid)) }
+  limited = Footprint { ..pixel, blur: min(pixel.blur, min(@size.x, @size.y) / F64(max_grid)) }
   (column, row) = cell_at(point, @size, @grid)
   var color = @ground
   for index in @cells[row * @grid + column] {
@@ -86,7 +86,7 @@ fn bounds_around(points: [Point], margin: F64) -> (Point, Point) {
   (low - vec2(margin, margin), high + vec2(margin, margin))
 }
 
-fn Shape.coverage(self, point: Point, pixel: Pixel) -> F64 {
+fn Shape.coverage(self, point: Point, pixel: Footprint) -> F64 {
   blur = pixel.blur
   match self {
     :disc(center, radius) => band_coverage((point - center).length(), 2.0 * radius, blur)
@@ -106,11 +106,11 @@ fn Shape.coverage(self, point: Point, pixel: Pixel) -> F64 {
 // A rectangle is a solid core, traced by a pen. Up to one pixel across, the pen takes its width out
 // of the core, so that a fine rule is a line. From three pixels, the core is all of the rectangle
 // and the pen is as wide as the blur, so that it fades only outside its edge, as a polygon does.
-fn rect_coverage(from_middle: Point, size: Point, pixel: Pixel) -> F64 {
+fn rect_coverage(from_middle: Point, size: Point, pixel: Footprint) -> F64 {
   pixels = size.over(pixel.size)
-  fineness = ((3.0 - min(pixels.x, pixels.y)) / 2.0).clamp(0.0, 1.0)
-  from_core = fineness * min(size.x, size.y)
-  pen = from_core + (1.0 - fineness) * pixel.blur
+  thinness = ((3.0 - min(pixels.x, pixels.y)) / 2.0).clamp(0.0, 1.0)
+  from_core = thinness * min(size.x, size.y)
+  pen = from_core + (1.0 - thinness) * pixel.blur
   core = size - if size.x < size.y { vec2(from_core, 0.0) } else { vec2(0.0, from_core) }
   outside = (from_middle.abs() - core.scale(0.5)).max(vec2(0.0, 0.0))
   band_coverage(outside.length(), pen, pixel.blur)

@@ -47,7 +47,7 @@ test "a later mark covers an earlier one" {
 test "the cells hide no part of a shape" (a: (u8, u8), b: (u8, u8), width: u8, y: u8, filler: u8) {
   start = vec2(F64(a.0) - 50.0, F64(a.1) - 50.0)
   end = vec2(F64(b.0), F64(b.1))
-  pixel = Pixel { blur: 4.0, size: vec2(12.0, 3.0) }
+  pixel = Footprint { blur: 4.0, size: vec2(12.0, 3.0) }
   for shape in [
     Shape.disc(start, F64(width)),
     :ring(start, F64(b.0), F64(width)),

@@ -1,7 +1,7 @@
 // Generated books, caught at some moment of a move, and a search for curves that cross.
 import shading { black }
 import vectors { vec2 }
-import ./art { Pixel }
+import ./art { Footprint }
 import ./binding { Binding }
 import ./book { Book, Stiffness, Stock }
 import ./motion { Move, Pose }
@@ -75,7 +75,7 @@ pub fn Instant.ms(self) -> Int { Int(@time) * 137 % @move().duration_ms() }
 pub fn Instant.pose(self) -> Pose { @move().pose(@ms()) }
 
 // A pixel on a page that faces the camera.
-pub fn square(side: F64) -> Pixel { Pixel { blur: side, size: vec2(side, side) } }
+pub fn square(side: F64) -> Footprint { Footprint { blur: side, size: vec2(side, side) } }
 
 pub data Segment { start: Vec2, end: Vec2 }
 

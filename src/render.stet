@@ -2,7 +2,7 @@
 import parallel
 import shading { Rgb }
 import vectors { vec2, vec3 }
-import ./art { Pixel }
+import ./art { Footprint }
 import ./binding { Side }
 import ./book { Book }
 import ./camera { Camera }
@@ -174,6 +174,6 @@ fn Stage.hit(self, pixel: Vec2, index: Int) -> Hit {
     position: @camera.eye + ray.scale(depth),
     normal: if is_seen_from_behind { -normal } else { normal },
     place,
-    pixel: Pixel { blur, size },
+    pixel: Footprint { blur, size },
   }
 }

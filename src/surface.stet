@@ -1,6 +1,6 @@
 // The color of each material, before any light falls on it.
 import shading { Rgb, noise, srgb }
-import ./art { Pixel }
+import ./art { Footprint }
 import ./binding { Side }
 import ./book { Book, Stock, ground_color }
 import ./curl { Vec3 }
@@ -11,7 +11,14 @@ const dark_oak = srgb(0x7a5a3e)
 const light_oak = srgb(0xa5815a)
 
 // What the eye finds at one pixel. `normal` is on the eye's side.
-pub data Hit { finish: Finish, side: Side, position: Vec3, normal: Vec3, place: Vec2, pixel: Pixel }
+pub data Hit {
+  finish: Finish,
+  side: Side,
+  position: Vec3,
+  normal: Vec3,
+  place: Vec2,
+  pixel: Footprint,
+}
 
 pub fn color(book: Book, hit: Hit) -> Rgb {
   match hit.finish {
