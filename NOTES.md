@@ -13,6 +13,11 @@ None.
 6. A cover doesn't bend, and turns only while no other leaf does. It may tilt as the stacks shift.
 7. No film is planned or saved for a book that's thicker than its pages are wide.
 8. A fine rule is as light whether it's drawn as a line or as a rectangle.
+9. In each style the page numbers run 1, 2, 3 with none skipped or repeated, and odd ones are on
+   the right.
+10. Every face looks as if I had written out by hand just what reaches it, as the flatplan says, at
+    rest or in the air.
+11. A spread's halves meet at the gutter, with nothing lost or doubled.
 
 ## Other rules
 - A page lies flat when nothing is in the air and nothing moves, even if it rolls into the gutter or
@@ -20,7 +25,13 @@ None.
 - An odd count of pages leaves a blank last side, which can't be drawn on or paused on.
 - A pause is rounded up to whole frames, and lasts from 0.001 seconds to a day. Two in a row at the
   same opening add up.
-- A book needs at least one pause. A setting, or a face's `draw`, may be given only once.
+- A book needs at least one pause. A setting, or a single face's `draw`, may be given only once.
+- `draw 4-4` is a range, so it may be repeated and `bare 4` keeps it off. Only a range takes `left`
+  or `right`.
+- `number` takes only a range, even for one last page, and only `roman` or `none`.
+- A `bare` or `number` line among a drawing's shapes doesn't end that drawing.
+- A refused `#` is reported at the line of its `text`. A `text` is checked even if it reaches no
+  page.
 - Stiffness changes how far paper curls, and not how long a turn takes.
 - A book's thickness is checked after everything else in its file. A length that's halfway between
   two steps of 0.001 mm is rounded up.
