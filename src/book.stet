@@ -1,8 +1,10 @@
 // The book as the bookbinder describes it.
 import shading { Rgb }
+import vectors { vec2 }
 import ./art { Artwork }
 import ./binding { Binding, Face }
 import ./film { Pause }
+import ./layout { Layout }
 
 // From tissue to card.
 pub type Stiffness = Int where 1 <= it <= 10
@@ -28,14 +30,16 @@ pub spec fn can_be_bound(binding: Binding, stock: Stock) -> Bool {
     and binding.sheets() * sheet.units < width.units * 1_000_000_000_000_000 + 500_000_000_000_000
 }
 
-// A face that has no artwork is blank.
 pub type Book {
   pub readonly binding: Binding,
   pub readonly stock: Stock,
   pub readonly paper: Rgb,
   pub readonly cloth: Rgb,
-  pub readonly artwork: Map<Face, Artwork>,
+  pub readonly layout: Layout,
   pub readonly pauses: List<Pause>,
+
+  // The covers are in every frame, so their artwork is made only once.
+  covers: Map<Face, Frozen<Artwork>>,
 }
   claim can_be_bound(@binding, @stock)
 
@@ -44,7 +48,7 @@ pub fn Book.new(
   stock: Stock,
   paper: Rgb,
   cloth: Rgb,
-  take artwork: Map<Face, Artwork>,
+  take layout: Layout,
   take pauses: List<Pause>,
 ) -> Book {
   claim succeeds == can_be_bound(binding, stock)
@@ -56,7 +60,14 @@ pub fn Book.new(
   thickness = stack_thickness(binding.sheets(), sheet)
   if thickness > width { fail TooThick { thickness, width } }
 
-  Book { binding, stock, paper, cloth, artwork, pauses }
+  grounds = [
+    (Face.front, cloth),
+    (Face.inside_front, paper),
+    (Face.inside_back, paper),
+    (Face.back, cloth),
+  ]
+  covers = Map.of(grounds, ((face, ground)) => (face, make_artwork(layout, stock, face, ground)))
+  Book { binding, stock, paper, cloth, layout, pauses, covers }
 }
 
 fn stack_thickness(sheets: Size, sheet: SheetThickness) -> Millimeters {
@@ -66,6 +77,10 @@ fn stack_thickness(sheets: Size, sheet: SheetThickness) -> Millimeters {
   Millimeters.units(microns else panic("a book is 250 m at most"))
 }
 
-pub fn ground_color(face: Face, paper: Rgb, cloth: Rgb) -> Rgb {
-  if face is :front | :back { cloth } else { paper }
+pub fn Book.artwork(self, face: Face) -> Frozen<Artwork> {
+  @covers.get(face) else make_artwork(@layout, @stock, face, @paper)
+}
+
+fn make_artwork(layout: Layout, stock: Stock, face: Face, ground: Rgb) -> Frozen<Artwork> {
+  Frozen.of(Artwork(vec2(stock.width, stock.height), ground, layout.marks(face)))
 }

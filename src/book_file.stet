@@ -1,17 +1,15 @@
 // Reads a book file. README.md describes the format.
 import shading { Rgb, srgb }
 import vectors { vec2 }
-import ./art { Artwork, Mark, Shape }
 import ./binding { Binding, Face, PageCount, max_pages }
 import ./book { Book, Millimeters, Stock }
 import ./fields { Fields, Mistake, unexpected }
 import ./film { Pause }
+import ./layout { Drawing, Figure, Item, Layout }
 import ./lettering
 
 // It has no line if it's about the file as a whole.
 pub data BadBook { line: Int?, message: Text }
-
-type Drawing { face: Face, marks: List<Mark> = [] }
 
 type Draft {
   pages: PageCount? = none,
@@ -39,13 +37,7 @@ pub fn parse(text: Str) -> Book {
   }
 
   Draft { stock, paper, cloth, drawings, pauses, .. } = take draft
-  var artwork = Map<Face, Artwork>()
-  for drawing in take drawings {
-    ground = book.ground_color(drawing.face, paper, cloth)
-    artwork[drawing.face] = Artwork(vec2(stock.width, stock.height), ground, drawing.marks)
-  }
-
-  Book(Binding { pages }, stock, paper, cloth, artwork, pauses) catch e {
+  Book(Binding { pages }, stock, paper, cloth, Layout(drawings), pauses) catch e {
     sheets = "the sheets together are {in_words(e.thickness)} thick"
     fail BadBook {
       line: none,
@@ -71,9 +63,8 @@ fn Draft.read_line(edit self, edit words: Fields) {
     }
 
     color = words.color()
-    for shape in read_shapes(name, edit words) {
-      @drawings[@drawings.size - 1].marks.push(Mark { shape, color })
-    }
+    figure = read_figure(name, edit words)
+    @drawings[@drawings.size - 1].items.push(Item { figure, color })
   } else {
     setting = SettingName.from_name(keyword)
       else fail unexpected(keyword, "a setting, a shape, 'draw' or 'pause'")
@@ -123,26 +114,30 @@ fn Draft.read_face(self, edit words: Fields) -> Face {
 
 type ShapeName = rect | disc | ring | polygon | line | text
 
-fn read_shapes(name: ShapeName, edit words: Fields) -> List<Shape> {
+fn read_figure(name: ShapeName, edit words: Fields) -> Figure {
   match name {
-    :rect => [:rect(words.point(), vec2(words.length("a width"), words.length("a height")))]
-    :disc => [:disc(words.point(), words.length("a radius"))]
+    :rect => :shape(:rect(words.point(), vec2(words.length("a width"), words.length("a height"))))
+    :disc => :shape(:disc(words.point(), words.length("a radius")))
     :ring => {
       width = words.length("a pen width")
-      [:ring(words.point(), words.length("a radius"), width)]
+      :shape(:ring(words.point(), words.length("a radius"), width))
     }
-    :polygon => [:polygon(words.points(3))]
+    :polygon => :shape(:polygon(words.points(3)))
     :line => {
       width = words.length("a pen width")
-      [:line(words.points(2), width)]
+      :shape(:line(words.points(2), width))
     }
     :text => {
       height = words.length("a letter height")
       middle = words.point()
       text = words.rest()
-      lettering.write(text, middle, height) catch e {
-        fail unexpected("{e.character}", "A to Z, 0 to 9 or one of .,-'!?")
+      for character in text.chars {
+        if not lettering.has_glyph(character) {
+          fail unexpected("{character}", "A to Z, 0 to 9 or one of .,-'!?")
+        }
       }
+
+      :text(text, middle, height)
     }
   }
 }

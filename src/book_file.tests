@@ -26,7 +26,7 @@ test "settings and pauses are read, wherever they stand" {
   expect read.stock == Stock { width: 100.0, height: 150.0, thickness: 0.5, stiffness: 9 }
   expect read.pauses
     == [Pause { face: :page(5), ms: 1100 }, Pause { face: :inside_front, ms: 2000 }]
-  expect read.artwork[:back].color_at(vec2(1.0, 1.0), square(0.1)) == srgb(0x102030)
+  expect read.artwork(:back).color_at(vec2(1.0, 1.0), square(0.1)) == srgb(0x102030)
 }
 
 test "every pause is kept, in order and to the millisecond" (wishes: List<(u8, u32)>) {
@@ -121,7 +121,8 @@ test "the blank side after an odd last page can't be drawn on or paused on" {
 
 test "words are written in their order, with one space between them" {
   var words = Fields("8 50 20 At  last -  ho! // Not this.")
-  expect read_shapes(:text, edit words) == lettering.write("AT LAST - HO!", vec2(50.0, 20.0), 8.0)
+  expect read_figure(:text, edit words).shapes()
+    == lettering.write("AT LAST - HO!", vec2(50.0, 20.0), 8.0)
 }
 
 test "each face gets its own shapes, with later ones on top" {
@@ -140,7 +141,7 @@ test "each face gets its own shapes, with later ones on top" {
     (1, 5.0, 0x00ff00),
     (1, 15.0, 0xf7f1e3),
   ] {
-    color = read.artwork[:page(page)].color_at(vec2(x, 10.0), square(0.1))
+    color = read.artwork(:page(page)).color_at(vec2(x, 10.0), square(0.1))
     expect color.to_srgb().opaque().to_bytes() == srgb(u32(hex)).to_srgb().opaque().to_bytes()
   }
 }
@@ -157,7 +158,7 @@ test "each shape lands where it was put" {
     (86.8, 132.0, 0xffff00),
     (30.5, 110.0, 0xffffff),
   ] {
-    color = read.artwork[:page(3)].color_at(vec2(x, y), square(0.1))
+    color = read.artwork(:page(3)).color_at(vec2(x, y), square(0.1))
     expect color.to_srgb().opaque().to_bytes() == srgb(u32(hex)).to_srgb().opaque().to_bytes()
   }
 }

@@ -4,6 +4,7 @@ import vectors { vec2 }
 import ./art { Footprint }
 import ./binding { Binding }
 import ./book { Book, Stiffness, Stock }
+import ./layout { Layout }
 import ./motion { Move, Pose }
 import ./spine { Vec2 }
 
@@ -59,7 +60,7 @@ pub fn Instant.stock(self) -> Stock {
 }
 
 test "every generated book can be bound" (now: Instant) {
-  expect Book(now.binding(), now.stock(), black, black, Map(), []) succeeds
+  expect Book(now.binding(), now.stock(), black, black, Layout([]), []) succeeds
 }
 
 pub fn Instant.move(self) -> Move {

@@ -58,6 +58,8 @@ table strokes(character: Char) -> Str? {
   else => none
 }
 
+pub fn has_glyph(character: Char) -> Bool { strokes(character.upper_ascii()) is not none }
+
 // `middle` is the middle of the baseline. Small letters are drawn as capitals.
 pub fn write(text: Str, middle: Point, height: F64) -> List<Shape> {
   unit = height / glyph_height

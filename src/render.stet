@@ -2,8 +2,8 @@
 import parallel
 import shading { Rgb }
 import vectors { vec2, vec3 }
-import ./art { Footprint }
-import ./binding { Side }
+import ./art { Artwork, Footprint }
+import ./binding { Face, Side }
 import ./book { Book }
 import ./camera { Camera }
 import ./light
@@ -35,6 +35,7 @@ type Stage {
   camera: Camera,
   triangles: List<Triangle>,
   sides: List<Side>,
+  artwork: Map<Face, Frozen<Artwork>>,
   shadows: ShadowMap,
 }
 
@@ -48,8 +49,9 @@ pub fn ppm(book: Book, pose: Pose, width: Pixels, height: Pixels) -> List<u8> {
   })
 
   sides = triangles.map(triangle => triangle.side_seen_from(camera.eye))
+  artwork = artwork_in_sight(book, triangles, sides)
   shadows = ShadowMap(triangles, min(max(width, height), max_shadow_cells))
-  stage = Stage { book, camera, triangles, sides, shadows }
+  stage = Stage { book, camera, triangles, sides, artwork, shadows }
 
   bands = parallel.filled_by(height.ceil_div(band_rows), index => {
     top = index * band_rows
@@ -59,6 +61,20 @@ pub fn ppm(book: Book, pose: Pose, width: Pixels, height: Pixels) -> List<u8> {
   var bytes = copy "P6\n{width} {height}\n255\n".bytes
   for band in bands { bytes.extend(band) }
   bytes
+}
+
+// The artwork of a whole book could take gigabytes, so each frame makes just what faces the camera.
+fn artwork_in_sight(
+  book: Book,
+  triangles: [Triangle],
+  sides: [Side],
+) -> Map<Face, Frozen<Artwork>> {
+  var faces = Set<Face>()
+  for index, triangle in triangles {
+    if triangle.finish is :print(leaf) { faces.add(book.binding.face(leaf, sides[index])) }
+  }
+
+  Map.of_pairs(parallel.map(faces.keys(), face => (face, book.artwork(face))))
 }
 
 fn Stage.paint_rows(self, facets: [Facet], width: Size, top: Size, rows: Size) -> List<u8> {
@@ -116,7 +132,7 @@ fn Stage.shade(self, pixel: Vec2, owner: Int?) -> Rgb {
   hit = @hit(pixel, index)
   is_thin = hit.finish is :print(leaf) and not @book.binding.is_cover(leaf)
   lit = @shadows.lit_share(hit.position, hit.normal, pixel)
-  surface.color(@book, hit).times(light.on_book(hit, is_thin, lit))
+  surface.color(@book, @artwork, hit).times(light.on_book(hit, is_thin, lit))
 }
 
 fn Stage.shade_table(self, pixel: Vec2) -> Rgb {

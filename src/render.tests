@@ -383,7 +383,8 @@ test "a pixel that sees both sides of a sheet mixes its two pages" {
 
   triangles = [[a, b, c], [a, c, b]].map(corners => Triangle { corners, finish: :print(1) })
   sides = triangles.map(triangle => triangle.side_seen_from(camera.eye))
-  stage = Stage { book, camera, triangles, sides, shadows: ShadowMap(triangles, 16) }
+  artwork = artwork_in_sight(book, triangles, sides)
+  stage = Stage { book, camera, triangles, sides, artwork, shadows: ShadowMap(triangles, 16) }
 
   pixel = camera.project(vec3(74.0, 70.0, 0.0)).xy()
   color = stage.pixel_color(pixel, [0, 0, 0, 0, 0, 0, 1, 1, 1])

@@ -1,8 +1,8 @@
 // The color of each material, before any light falls on it.
 import shading { Rgb, noise, srgb }
-import ./art { Footprint }
-import ./binding { Side }
-import ./book { Book, Stock, ground_color }
+import ./art { Artwork, Footprint }
+import ./binding { Face, Side }
+import ./book { Book, Stock }
 import ./curl { Vec3 }
 import ./model { Finish, artwork_point }
 import ./spine { Vec2 }
@@ -20,7 +20,8 @@ pub data Hit {
   pixel: Footprint,
 }
 
-pub fn color(book: Book, hit: Hit) -> Rgb {
+// `artwork` has every face that's turned toward the eye.
+pub fn color(book: Book, artwork: Map<Face, Frozen<Artwork>>, hit: Hit) -> Rgb {
   match hit.finish {
     :cloth => book.cloth
     :edges => {
@@ -29,12 +30,7 @@ pub fn color(book: Book, hit: Hit) -> Rgb {
     }
     :print(leaf) => {
       face = book.binding.face(leaf, hit.side)
-      printed = if book.artwork.get(face) is some(artwork) {
-        artwork.color_at(artwork_point(hit.place, hit.side, book.stock), hit.pixel)
-      } else {
-        ground_color(face, book.paper, book.cloth)
-      }
-
+      printed = artwork[face].color_at(artwork_point(hit.place, hit.side, book.stock), hit.pixel)
       if book.binding.is_cover(leaf) { return printed }
       printed.map(level => level * F32(rim_shade(hit, book.stock)))
     }
