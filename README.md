@@ -17,7 +17,7 @@ Names take a sixth digit past 99999, where `*` lists them out of order, so give 
 
 ## A book file
 
-    pages 12          // This has to come before any pause or draw.
+    pages 12          // This has to come before any line that names a face.
     stiffness 3
     pause 1 1.5       // Lie open at page 1 for a second and a half.
     pause 11 2
@@ -40,6 +40,8 @@ turned one at a time, and more are riffled.
 | `paper COLOR`, `cloth COLOR` | of the pages, and of the covers |
 | `pause FACE SECONDS` | a FACE is a page number, `front`, `inside-front`, `inside-back` or `back` |
 | `draw FACE` | the shapes that follow go on this face, with later ones on top |
+| `draw A-B` | they go on each page from A to B. Add `right` for just the odd ones, or `left` for the even |
+| `bare PAGE`, `bare A-B` | keeps every range's shapes off these pages |
 | `rect COLOR X Y WIDTH HEIGHT` | |
 | `disc COLOR X Y RADIUS` | |
 | `ring COLOR PEN X Y RADIUS` | PEN is the width of the stroke |
@@ -48,6 +50,8 @@ turned one at a time, and more are riffled.
 | `text COLOR HEIGHT X Y WORDS` | in capitals, digits and `.,-'!?`, centered on X with its baseline at Y |
 
 Lengths are in millimeters, from the top left corner of the page as it's read. A color is `#rrggbb`.
+
+Ranges may overlap anything, and whatever reaches a face is painted in the file's order.
 
 A `rect` that's a pixel across or less is as faint as a `line` of its width, and one with no width
 or no height draws nothing. Its weight grows gradually up to three pixels each way, and from there

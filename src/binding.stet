@@ -14,6 +14,11 @@ pub type Side = recto | verso
 
 pub type Face = front | inside_front | page(Int) | inside_back | back
 
+// It takes in both of its ends.
+pub data PageRange { first: Int, last: Int } where 1 <= first <= last <= max_pages
+
+pub fn PageRange.has(self, page: Int) -> Bool { @first <= page <= @last }
+
 pub fn Face.label(self) -> Text {
   match self {
     :front => "the front cover"

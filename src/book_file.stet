@@ -1,11 +1,11 @@
 // Reads a book file. README.md describes the format.
 import shading { Rgb, srgb }
 import vectors { vec2 }
-import ./binding { Binding, Face, PageCount, max_pages }
+import ./binding { Binding, Face, PageCount, PageRange, max_pages }
 import ./book { Book, Millimeters, Stock }
 import ./fields { Fields, Mistake, unexpected }
 import ./film { Pause }
-import ./layout { Drawing, Figure, Item, Layout }
+import ./layout { Drawing, Figure, Hand, Item, Layout, Target }
 import ./lettering
 
 // It has no line if it's about the file as a whole.
@@ -17,6 +17,7 @@ type Draft {
   paper: Rgb = srgb(0xf7f1e3),
   cloth: Rgb = srgb(0x7d2a2a),
   drawings: List<Drawing> = [],
+  bare: List<PageRange> = [],
   pauses: List<Pause> = [],
 
   // The settings and faces that have been given, since each may be given only once.
@@ -36,8 +37,9 @@ pub fn parse(text: Str) -> Book {
     fail BadBook { line: none, message: "there's no 'pause' line" }
   }
 
-  Draft { stock, paper, cloth, drawings, pauses, .. } = take draft
-  Book(Binding { pages }, stock, paper, cloth, Layout(drawings), pauses) catch e {
+  Draft { stock, paper, cloth, drawings, bare, pauses, .. } = take draft
+  binding = Binding { pages }
+  Book(binding, stock, paper, cloth, Layout(binding, drawings, bare), pauses) catch e {
     sheets = "the sheets together are {in_words(e.thickness)} thick"
     fail BadBook {
       line: none,
@@ -54,9 +56,11 @@ fn Draft.read_line(edit self, edit words: Fields) {
     face = @read_face(edit words)
     @pauses.push(Pause { face, ms: words.pause_ms() })
   } else if keyword == "draw" {
-    face = @read_face(edit words)
-    @give_once(face.label())
-    @drawings.push(Drawing { face })
+    target = @read_target(edit words)
+    if target is :face(face) { @give_once(face.label()) }
+    @drawings.push(Drawing { target })
+  } else if keyword == "bare" {
+    @bare.push(@read_pages(edit words))
   } else if ShapeName.from_name(keyword) is some(name) {
     if @drawings.is_empty() {
       fail Mistake { message: "a shape needs a 'draw' line above it" }
@@ -96,8 +100,26 @@ fn Draft.read_setting(edit self, setting: SettingName, edit words: Fields) {
   }
 }
 
+fn Draft.page_count(self) -> PageCount {
+  @pages else fail Mistake { message: "a 'pages' line has to come before this" }
+}
+
+fn Draft.read_target(self, edit words: Fields) -> Target {
+  if not words.is_at_range() { return :face(@read_face(edit words)) }
+  range = words.page_range(@page_count())
+  if words.peek() is none { return :range(range, none) }
+  :range(range, words.read("left or right", word => Hand.from_name(word)))
+}
+
+// Reads a range, or a single page.
+fn Draft.read_pages(self, edit words: Fields) -> PageRange {
+  if words.is_at_range() { return words.page_range(@page_count()) }
+  page = words.whole("a page", 1, @page_count())
+  PageRange { first: page, last: page }
+}
+
 fn Draft.read_face(self, edit words: Fields) -> Face {
-  pages = @pages else fail Mistake { message: "a 'pages' line has to come before this" }
+  pages = @page_count()
   wanted = "a page from 1 to {pages}, front, inside-front, inside-back or back"
   word = words.word(wanted)
   match word {

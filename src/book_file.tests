@@ -187,6 +187,40 @@ test "a mistake is reported with its line" {
   }
 }
 
+test "a range has to be in order, and within the book" {
+  keyword = each("draw", "bare")
+  for range in ["1-1", "1-9", "9-9"] {
+    expect parse("pages 9\npause 1 1\n{keyword} {range}") succeeds
+  }
+
+  for range in ["0-3", "4-3", "1-10", "10-10", "3-", "1-2-3", "1--2", "1-back"] {
+    message = "expected a range such as 1-9, in order and within the book, but found '{range}'"
+    expect parse("pages 9\npause 1 1\n{keyword} {range}") fails BadBook { line: 3, message }
+  }
+}
+
+test "a mistake in laying out the pages is reported with its line" {
+  cases: List<(Text, Text)> = [
+    ("draw 1-4 odd", "expected left or right, but found 'odd'"),
+    ("draw 1-4 left right", "expected the end of the line, but found 'right'"),
+    ("draw 3 right", "expected the end of the line, but found 'right'"),
+    ("bare 1-4 left", "expected the end of the line, but found 'left'"),
+    ("bare 10", "expected a page from 1 to 9, but found '10'"),
+    ("bare front", "expected a page from 1 to 9, but found 'front'"),
+    ("bare", "expected a page from 1 to 9, but the line ends"),
+  ]
+  for (line, message) in cases {
+    expect parse("pages 9\ndraw 1\n{line}") fails BadBook { line: 3, message }
+  }
+}
+
+test "nothing is laid out before the count of pages" {
+  message = "a 'pages' line has to come before this"
+  for line in ["draw 1-2", "bare 1", "bare 1-2"] {
+    expect parse("{line}\npages 2\npause 1 1") fails BadBook { line: 1, message }
+  }
+}
+
 test "a book needs its count of pages first, and a pause" {
   expect parse("") fails BadBook { line: none, message: "there's no 'pages' line" }
   expect parse("pages 2") fails BadBook { line: none, message: "there's no 'pause' line" }

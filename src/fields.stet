@@ -2,6 +2,7 @@
 import shading { Rgb }
 import vectors { vec2 }
 import ./art { Point, Points }
+import ./binding { PageCount, PageRange }
 import ./film { PauseMs }
 
 // Shapes may run off the page, by up to this many millimeters.
@@ -48,7 +49,7 @@ pub fn unexpected(word: Str, wanted: Str) -> Mistake {
   Mistake { message: "expected {wanted}, but found '{word}'" }
 }
 
-fn Fields.read<T: Owned>(edit self, wanted: Str, convert: fn(Str) -> T?) -> T {
+pub fn Fields.read<T: Owned>(edit self, wanted: Str, convert: fn(Str) -> T?) -> T {
   word = @word(wanted)
   convert(word) else fail unexpected(word, wanted)
 }
@@ -57,6 +58,19 @@ pub fn Fields.whole(edit self, name: Str, low: Int, high: Int) -> Int {
   @read("{name} from {low} to {high}", word => {
     number = try word.to_int()
     if low <= number <= high { number } else { none }
+  })
+}
+
+// Whether the next word begins as a range of pages does, and not as "inside-front" or "-1".
+pub fn Fields.is_at_range(self) -> Bool {
+  @peek()?.cut('-') is some((first, some(_))) and first.to_int() is not none
+}
+
+pub fn Fields.page_range(edit self, pages: PageCount) -> PageRange {
+  @read("a range such as 1-{pages}, in order and within the book", word => {
+    (from, to) = word.cut('-')
+    (first, last) = (try from.to_int(), try (try to).to_int())
+    if 1 <= first <= last <= pages { PageRange { first, last } } else { none }
   })
 }
 

@@ -60,7 +60,8 @@ pub fn Instant.stock(self) -> Stock {
 }
 
 test "every generated book can be bound" (now: Instant) {
-  expect Book(now.binding(), now.stock(), black, black, Layout([]), []) succeeds
+  layout = Layout(now.binding(), [], [])
+  expect Book(now.binding(), now.stock(), black, black, layout, []) succeeds
 }
 
 pub fn Instant.move(self) -> Move {

@@ -1,7 +1,7 @@
 // What's drawn where in the book.
 import shading { Rgb }
 import ./art { Mark, Point, Shape }
-import ./binding { Face }
+import ./binding { Binding, Face, PageRange }
 import ./lettering
 
 // Words are lettered only when their face is in sight. `middle` is the middle of their baseline.
@@ -9,23 +9,90 @@ pub type Figure = shape(Shape) | text(words: Text, middle: Point, height: F64)
 
 pub data Item { figure: Figure, color: Rgb }
 
+// Odd pages are on the right.
+pub type Hand = left | right
+
+// A range with no hand takes the pages on both.
+pub type Target = face(Face) | range(PageRange, Hand?)
+
 // A `draw` line, and the shapes that follow it.
-pub data Drawing { face: Face, items: List<Item> = [] }
+pub data Drawing { target: Target, items: List<Item> = [] }
 
-pub type Layout { drawings: Map<Face, Drawing> }
+// The drawings are in the file's order. So that a face doesn't have to look through all of them,
+// the book is divided into sections, and each lists the drawings that touch it.
+pub type Layout {
+  pub readonly drawings: List<Drawing>,
+  is_bare: List<Bool>,
+  sections: List<List<Size>>,
+}
 
-pub fn Layout.new(take drawings: List<Drawing>) -> Layout {
-  var by_face = Map<Face, Drawing>()
-  for drawing in take drawings { by_face[drawing.face] = drawing }
-  Layout { drawings: by_face }
+const section_pages = 1024
+
+pub fn Layout.new(binding: Binding, take drawings: List<Drawing>, bare: [PageRange]) -> Layout {
+  require bare.all(range => range.last <= binding.pages)
+
+  // This takes in the blank side after an odd last page.
+  last = 2 * binding.sheets()
+  indexes = List<Size>.filled_by(drawings.size, index => index)
+  sections = List.filled_by(section_of(:page(last)) + 1, section => {
+    indexes.filter(index => drawings[index].target.touches(section))
+  })
+
+  Layout { drawings, is_bare: covered_pages(bare, last), sections }
+}
+
+// Says of each page, from 0 to `last`, whether any of the ranges has it. Going through every page
+// of every range would take too long where many overlap.
+fn covered_pages(ranges: [PageRange], last: Size) -> List<Bool> {
+  var ends = List.filled(last + 1, 0)
+  for range in ranges { ends[range.first] = max(ends[range.first], range.last + 1) }
+
+  var is_covered = List<Bool>(), furthest = 0
+  for page, end in ends {
+    furthest = max(furthest, end)
+    is_covered.push(page < furthest)
+  }
+
+  is_covered
+}
+
+fn section_of(face: Face) -> Int {
+  if face is :page(page) { page / section_pages } else { 0 }
+}
+
+fn Target.touches(self, section: Int) -> Bool {
+  match self {
+    :face(face) => section_of(face) == section
+    :range(range, _) => section_of(:page(range.first)) <= section <= section_of(:page(range.last))
+  }
+}
+
+fn hand_of(page: Int) -> Hand {
+  if page % 2 == 1 { :right } else { :left }
+}
+
+fn Layout.reaches(self, target: Target, face: Face) -> Bool {
+  match target {
+    :face(own) => face == own
+    :range(range, hand) => {
+      :page(page) = face else return false
+      range.has(page) and (hand is none or hand == hand_of(page)) and not @is_bare[page]
+    }
+  }
+}
+
+// The indexes of the drawings that reach the face, in the file's order.
+pub fn Layout.reaching(self, face: Face) -> List<Size> {
+  @sections[section_of(face)].filter(index => @reaches(@drawings[index].target, face))
 }
 
 // All that's painted on the face, from the bottom up.
 pub fn Layout.marks(self, face: Face) -> List<Mark> {
   var marks = List<Mark>()
-  drawing = @drawings.get(face) else return marks
-  for item in drawing.items {
-    for shape in take item.figure.shapes() { marks.push(Mark { shape, color: item.color }) }
+  for index in @reaching(face) {
+    for item in @drawings[index].items {
+      for shape in take item.figure.shapes() { marks.push(Mark { shape, color: item.color }) }
+    }
   }
 
   marks
