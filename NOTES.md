@@ -30,6 +30,8 @@ None.
   or `right`.
 - `number` takes only a range, even for one last page, and only `roman` or `none`.
 - A `bare` or `number` line among a drawing's shapes doesn't end that drawing.
+- A spread's halves meet on the paper. In a thick book they roll into the gutter as any page does,
+  which can hide some of the middle from the camera.
 - A refused `#` is reported at the line of its `text`. A `text` is checked even if it reaches no
   page.
 - Stiffness changes how far paper curls, and not how long a turn takes.

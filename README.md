@@ -41,6 +41,7 @@ turned one at a time, and more are riffled.
 | `pause FACE SECONDS` | a FACE is a page number, `front`, `inside-front`, `inside-back` or `back` |
 | `draw FACE` | the shapes that follow go on this face, with later ones on top |
 | `draw A-B` | they go on each page from A to B. Add `right` for just the odd ones, or `left` for the even |
+| `draw spread FACE` | they go across the two faces that lie open in a pause on FACE |
 | `bare PAGE`, `bare A-B` | keeps every range's shapes off these pages |
 | `rect COLOR X Y WIDTH HEIGHT` | |
 | `disc COLOR X Y RADIUS` | |
@@ -51,7 +52,9 @@ turned one at a time, and more are riffled.
 
 Lengths are in millimeters, from the top left corner of the page as it's read. A color is `#rrggbb`.
 
-Ranges may overlap anything, and whatever reaches a face is painted in the file's order.
+Ranges and spreads may overlap anything, and whatever reaches a face is painted in the file's order.
+In a spread, X runs from the left face's left edge, with the gutter at one page's width. A spread
+may take in the inside of a cover, but not the blank side after an odd last page.
 
 A `rect` that's a pixel across or less is as faint as a `line` of its width, and one with no width
 or no height draws nothing. Its weight grows gradually up to three pixels each way, and from there

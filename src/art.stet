@@ -68,6 +68,16 @@ pub fn Artwork.color_at(self, point: Point, pixel: Footprint) -> Rgb {
   color
 }
 
+pub fn Shape.moved(self, step: Point) -> Shape {
+  match self {
+    :disc(center, radius) => :disc(center + step, radius)
+    :ring(center, radius, width) => :ring(center + step, radius, width)
+    :rect(corner, size) => :rect(corner + step, size)
+    :polygon(corners) => :polygon(corners.map(corner => corner + step))
+    :line(points, width) => :line(points.map(point => point + step), width)
+  }
+}
+
 fn Shape.bounds(self) -> (Point, Point) {
   match self {
     :disc(center, radius) => bounds_around([center], radius)

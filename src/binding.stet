@@ -101,6 +101,19 @@ pub fn Binding.opening_for(self, face: Face) -> Int {
   }
 }
 
+// Two faces that lie open side by side.
+pub data Spread { left: Face, right: Face }
+
+// This is none if the book is closed at that face, or shows the blank side after an odd last page.
+pub fn Binding.spread_at(self, face: Face) -> Spread? {
+  require @has(face)
+
+  if face is :front | :back { return none }
+  opening = @opening_for(face)
+  left = @face(opening - 1, :verso)
+  if @has(left) { Spread { left, right: @face(opening, :recto) } } else { none }
+}
+
 pub proof fn no_face_is_printed_twice(book: Binding, a: Int, a_side: Side, b: Int, b_side: Side) {
   require 0 <= a < book.leaves(), 0 <= b < book.leaves()
   claim if book.face(a, a_side) == book.face(b, b_side) { a == b and a_side == b_side }

@@ -82,5 +82,5 @@ pub fn Book.artwork(self, face: Face) -> Frozen<Artwork> {
 }
 
 fn make_artwork(layout: Layout, stock: Stock, face: Face, ground: Rgb) -> Frozen<Artwork> {
-  Frozen.of(Artwork(vec2(stock.width, stock.height), ground, layout.marks(face)))
+  Frozen.of(Artwork(vec2(stock.width, stock.height), ground, layout.marks(face, stock.width)))
 }

@@ -105,6 +105,15 @@ fn Draft.page_count(self) -> PageCount {
 }
 
 fn Draft.read_target(self, edit words: Fields) -> Target {
+  if words.peek() == "spread" {
+    _ = words.word("spread")
+    spread = Binding { pages: @page_count() }.spread_at(@read_face(edit words)) else fail Mistake {
+      message: "a spread can't be on a closed book, or on the blank side after an odd last page",
+    }
+
+    return :spread(spread)
+  }
+
   if not words.is_at_range() { return :face(@read_face(edit words)) }
   range = words.page_range(@page_count())
   if words.peek() is none { return :range(range, none) }

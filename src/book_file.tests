@@ -121,7 +121,7 @@ test "the blank side after an odd last page can't be drawn on or paused on" {
 
 test "words are written in their order, with one space between them" {
   var words = Fields("8 50 20 At  last -  ho! // Not this.")
-  expect read_figure(:text, edit words).shapes()
+  expect read_figure(:text, edit words).shapes(vec2(0.0, 0.0))
     == lettering.write("AT LAST - HO!", vec2(50.0, 20.0), 8.0)
 }
 
@@ -214,9 +214,20 @@ test "a mistake in laying out the pages is reported with its line" {
   }
 }
 
+test "a spread needs two faces that lie open, and that can both be drawn on" {
+  message = "a spread can't be on a closed book, or on the blank side after an odd last page"
+  for (pages, face) in [(4, "front"), (4, "back"), (5, "inside-back"), (1, "inside-back")] {
+    expect parse("pages {pages}\npause 1 1\ndraw spread {face}") fails BadBook { line: 3, message }
+  }
+
+  for rest in ["", "0", "6", "2-3", "3 left"] {
+    expect parse("pages 5\npause 1 1\ndraw spread {rest}") fails BadBook { line: 3, .. }
+  }
+}
+
 test "nothing is laid out before the count of pages" {
   message = "a 'pages' line has to come before this"
-  for line in ["draw 1-2", "bare 1", "bare 1-2"] {
+  for line in ["draw 1-2", "bare 1", "bare 1-2", "draw spread 1"] {
     expect parse("{line}\npages 2\npause 1 1") fails BadBook { line: 1, message }
   }
 }

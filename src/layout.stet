@@ -1,7 +1,8 @@
 // What's drawn where in the book.
 import shading { Rgb }
+import vectors { vec2 }
 import ./art { Mark, Point, Shape }
-import ./binding { Binding, Face, PageRange }
+import ./binding { Binding, Face, PageRange, Spread }
 import ./lettering
 
 // Words are lettered only when their face is in sight. `middle` is the middle of their baseline.
@@ -13,7 +14,7 @@ pub data Item { figure: Figure, color: Rgb }
 pub type Hand = left | right
 
 // A range with no hand takes the pages on both.
-pub type Target = face(Face) | range(PageRange, Hand?)
+pub type Target = face(Face) | range(PageRange, Hand?) | spread(Spread)
 
 // A `draw` line, and the shapes that follow it.
 pub data Drawing { target: Target, items: List<Item> = [] }
@@ -64,6 +65,7 @@ fn Target.touches(self, section: Int) -> Bool {
   match self {
     :face(face) => section_of(face) == section
     :range(range, _) => section_of(:page(range.first)) <= section <= section_of(:page(range.last))
+    :spread(spread) => section_of(spread.left) == section or section_of(spread.right) == section
   }
 }
 
@@ -74,6 +76,7 @@ fn hand_of(page: Int) -> Hand {
 fn Layout.reaches(self, target: Target, face: Face) -> Bool {
   match target {
     :face(own) => face == own
+    :spread(spread) => face == spread.left or face == spread.right
     :range(range, hand) => {
       :page(page) = face else return false
       range.has(page) and (hand is none or hand == hand_of(page)) and not @is_bare[page]
@@ -86,23 +89,34 @@ pub fn Layout.reaching(self, face: Face) -> List<Size> {
   @sections[section_of(face)].filter(index => @reaches(@drawings[index].target, face))
 }
 
+// Where a drawing's top left corner is on a face that it reaches. Both halves of a spread get all
+// of its shapes, and each is cut off at its own edge.
+fn Target.origin_on(self, face: Face, page_width: F64) -> Point {
+  is_right_half = self is :spread(spread) and face == spread.right
+  vec2(if is_right_half { -page_width } else { 0.0 }, 0.0)
+}
+
 // All that's painted on the face, from the bottom up.
-pub fn Layout.marks(self, face: Face) -> List<Mark> {
+pub fn Layout.marks(self, face: Face, page_width: F64) -> List<Mark> {
   var marks = List<Mark>()
   for index in @reaching(face) {
-    for item in @drawings[index].items {
-      for shape in take item.figure.shapes() { marks.push(Mark { shape, color: item.color }) }
+    drawing = @drawings[index]
+    origin = drawing.target.origin_on(face, page_width)
+    for item in drawing.items {
+      for shape in take item.figure.shapes(origin) { marks.push(Mark { shape, color: item.color }) }
     }
   }
 
   marks
 }
 
-pub fn Figure.shapes(self) -> List<Shape> {
+pub fn Figure.shapes(self, origin: Point) -> List<Shape> {
   match self {
-    :shape(shape) => [shape]
+    :shape(shape) => [shape.moved(origin)]
     :text(words, middle, height) => {
-      lettering.write(words, middle, height) catch _ { panic("words are checked as they're read") }
+      lettering.write(words, origin + middle, height) catch _ {
+        panic("words are checked as they're read")
+      }
     }
   }
 }

@@ -1,4 +1,5 @@
 import ./book_file
+import ./helpers { square }
 
 fn laid_out(pages: Int, lines: Str) -> Layout {
   book_file.parse("pages {pages}\npause 1 1\nsize 500 500\nthickness 0.01\n{lines}").layout
@@ -36,7 +37,7 @@ test "bare pages lose every range, wherever the line stands, and keep their own 
 fn dot(x: Int) -> Text { "disc #000000 {x} 0 1" }
 
 fn dots_on(layout: Layout, face: Face) -> List<F64> {
-  layout.marks(face)
+  layout.marks(face, 500.0)
     .filter_map(mark => if mark.shape is :disc(center, _) { center.x } else { none })
 }
 
@@ -45,4 +46,58 @@ test "whatever reaches a page is painted in the file's order" {
   layout = laid_out(4, lines.join("\n"))
   expect dots_on(layout, :page(3)) == [1.0, 2.0, 3.0, 4.0]
   expect dots_on(layout, :page(2)) == [1.0, 2.0, 4.0]
+}
+
+test "a spread reaches the two faces that lie open with its own, even bare ones" {
+  (pages, word, left, right) = each(
+    (4, "inside-front", Face.inside_front, Face.page(1)),
+    (1, "1", Face.inside_front, Face.page(1)),
+    (4, "2", Face.page(2), Face.page(3)),
+    (5, "5", Face.page(4), Face.page(5)),
+    (4, "4", Face.page(4), Face.inside_back),
+    (2048, "inside-back", Face.page(2048), Face.inside_back),
+  )
+  layout = laid_out(pages, "bare 1-{pages}\ndraw spread {word}\n{dot(510)}")
+  binding = Binding { pages }
+  for leaf in 0..binding.leaves() {
+    for face in [binding.face(leaf, :recto), binding.face(leaf, :verso)] {
+      expected: List<F64> = if face == left { [510.0] } else if face == right { [10.0] } else { [] }
+      expect dots_on(layout, face) == expected
+    }
+  }
+}
+
+test "the halves of a spread join into the picture that one wide page would have" (
+  x: u8,
+  reach: u8,
+  face: Hand,
+) {
+  (a, b) = (F64(x) / 2.0 + 30.0, F64(reach) / 4.0 + 1.0)
+  shapes = """
+    rect #ff0000 {a} 10 {b} 10
+    disc #00ff00 {a} 40 {b}
+    ring #0000ff 2 {a} 40 {b}
+    polygon #000000 {a} 60 {200.0 - a} 70 {a} 80
+    line #ffff00 3 {a} 85 {a + b} 95
+    text #ff00ff 12 {a} 100 Across
+    """
+
+  // The size comes last, since the gutter has to follow it wherever it stands.
+  [halves, whole] = [
+    "draw spread {Int(face) + 2}\n{shapes}\nsize 100 110",
+    "draw 1\n{shapes}\nsize 200 110",
+  ].map(lines => book_file.parse("pages 4\npause 1 1\n{lines}")) else panic("there are two books")
+
+  (left, right, wide) =
+    (halves.artwork(:page(2)), halves.artwork(:page(3)), whole.artwork(:page(1)))
+  for (half, from) in [(left, 0.0), (right, 100.0)] {
+    for y in [15.0, 40.0, 70.0, 90.0, 94.0] {
+      for column in 0..=100 {
+        seen = half.color_at(vec2(F64(column), y), square(1.0))
+        wanted = wide.color_at(vec2(from + F64(column), y), square(1.0))
+        expect (seen.r - wanted.r).abs() + (seen.g - wanted.g).abs() + (seen.b - wanted.b).abs()
+          < 1e-5
+      }
+    }
+  }
 }

@@ -262,6 +262,37 @@ test "a riffle shows its pages in the book's order, and none is mirrored" {
   }
 }
 
+test "a spread runs through the gutter in order, with no gap, beside a page or a cover" {
+  (face, opening) = each(("inside-front", 1), ("7", 4), ("inside-back", 7))
+  book = book_file.parse("""
+    pages 12
+    pause 1 1
+    paper #000000
+    cloth #000000
+    draw spread {face}
+      rect {Ink.red.hex} 0 0 118 210
+      rect {Ink.green.hex} 118 0 60 210
+      rect {Ink.blue.hex} 178 0 118 210
+    """)
+  pose = Pose.flat(book.binding, opening)
+  inks = inks_across(book, pose)
+  expect inks.filter_map(ink => ink.map(each => Int(each))).is_sorted()
+
+  // The first and the last pixel of each ink.
+  [red, green, blue] = Ink.all.filter_map(ink => {
+    (try inks.find(ink), try inks.find_last_where(each => each == ink))
+  }) else panic("an ink is missing")
+
+  expect inks[green.0..=green.1].all(ink => ink == :green)
+
+  // The green reaches 30 mm each way from the gutter. Each ink is drawn half a pixel over the one
+  // before it, and the two mix there.
+  for (leaf, before, after) in [(opening - 1, red, green), (opening, green, blue)] {
+    edge = seen_at(book, pose, leaf, 30.0, 130.0).x - 0.5
+    expect (F64(before.1 + after.0) / 2.0).is_near(edge, 0.75)
+  }
+}
+
 test "a line of text starts at the left, on either side of a leaf" {
   (face, opening) = each(("front", 0), ("3", 2), ("4", 3), ("back", 8))
   book = book_file.parse("""
