@@ -43,6 +43,7 @@ turned one at a time, and more are riffled.
 | `draw A-B` | they go on each page from A to B. Add `right` for just the odd ones, or `left` for the even |
 | `draw spread FACE` | they go across the two faces that lie open in a pause on FACE |
 | `bare PAGE`, `bare A-B` | keeps every range's shapes off these pages |
+| `number A-B roman`, `number A-B none` | how these pages are numbered. All others are arabic |
 | `rect COLOR X Y WIDTH HEIGHT` | |
 | `disc COLOR X Y RADIUS` | |
 | `ring COLOR PEN X Y RADIUS` | PEN is the width of the stroke |
@@ -55,6 +56,10 @@ Lengths are in millimeters, from the top left corner of the page as it's read. A
 Ranges and spreads may overlap anything, and whatever reaches a face is painted in the file's order.
 In a spread, X runs from the left face's left edge, with the gutter at one page's width. A spread
 may take in the inside of a cover, but not the blank side after an odd last page.
+
+A page is always named by its place in the book, whatever number it carries. Roman and arabic each
+count their own pages from 1, drawn or not. A `number` line has to start on an odd page and end on
+an even page or the last. It can't overlap another, or bring the roman pages above 3999.
 
 A `rect` that's a pixel across or less is as faint as a `line` of its width, and one with no width
 or no height draws nothing. Its weight grows gradually up to three pixels each way, and from there

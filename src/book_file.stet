@@ -7,6 +7,7 @@ import ./fields { Fields, Mistake, unexpected }
 import ./film { Pause }
 import ./layout { Drawing, Figure, Hand, Item, Layout, Target }
 import ./lettering
+import ./numbering { Numbering, Style, Styles }
 
 // It has no line if it's about the file as a whole.
 pub data BadBook { line: Int?, message: Text }
@@ -18,6 +19,7 @@ type Draft {
   cloth: Rgb = srgb(0x7d2a2a),
   drawings: List<Drawing> = [],
   bare: List<PageRange> = [],
+  styles: Styles = Styles(0),
   pauses: List<Pause> = [],
 
   // The settings and faces that have been given, since each may be given only once.
@@ -37,9 +39,10 @@ pub fn parse(text: Str) -> Book {
     fail BadBook { line: none, message: "there's no 'pause' line" }
   }
 
-  Draft { stock, paper, cloth, drawings, bare, pauses, .. } = take draft
+  Draft { stock, paper, cloth, drawings, bare, styles, pauses, .. } = take draft
   binding = Binding { pages }
-  Book(binding, stock, paper, cloth, Layout(binding, drawings, bare), pauses) catch e {
+  laid_out = Layout(binding, drawings, bare, Numbering(styles))
+  Book(binding, stock, paper, cloth, laid_out, pauses) catch e {
     sheets = "the sheets together are {in_words(e.thickness)} thick"
     fail BadBook {
       line: none,
@@ -61,6 +64,10 @@ fn Draft.read_line(edit self, edit words: Fields) {
     @drawings.push(Drawing { target })
   } else if keyword == "bare" {
     @bare.push(@read_pages(edit words))
+  } else if keyword == "number" {
+    range = words.page_range(@page_count())
+    style = words.read("roman or none", word => style_named(word))
+    @styles.set(range, style) catch refusal { fail Mistake { message: refusal.message } }
   } else if ShapeName.from_name(keyword) is some(name) {
     if @drawings.is_empty() {
       fail Mistake { message: "a shape needs a 'draw' line above it" }
@@ -79,6 +86,12 @@ fn Draft.read_line(edit self, edit words: Fields) {
   words.finish()
 }
 
+table style_named(word: Str) -> Style? {
+  "roman" => :roman
+  "none"  => :unnumbered
+  else    => none
+}
+
 fn Draft.give_once(edit self, name: Str) {
   if @given.has(name) { fail Mistake { message: "{name} was already given" } }
   @given.add(name)
@@ -88,7 +101,10 @@ type SettingName = pages | size | thickness | stiffness | paper | cloth
 
 fn Draft.read_setting(edit self, setting: SettingName, edit words: Fields) {
   match setting {
-    :pages => @pages = words.whole("a count", 1, max_pages)
+    :pages => {
+      @pages = words.whole("a count", 1, max_pages)
+      @styles = Styles(@page_count())
+    }
     :size => {
       @stock.width = words.number("a width", 10.0, 2000.0)
       @stock.height = words.number("a height", 10.0, 2000.0)

@@ -207,6 +207,9 @@ test "a mistake in laying out the pages is reported with its line" {
     ("bare 1-4 left", "expected the end of the line, but found 'left'"),
     ("bare 10", "expected a page from 1 to 9, but found '10'"),
     ("bare front", "expected a page from 1 to 9, but found 'front'"),
+    ("number 9 roman", "expected a range such as 1-9, in order and within the book, but found '9'"),
+    ("number 1-2 arabic", "expected roman or none, but found 'arabic'"),
+    ("number 1-2", "expected roman or none, but the line ends"),
     ("bare", "expected a page from 1 to 9, but the line ends"),
   ]
   for (line, message) in cases {
@@ -227,7 +230,7 @@ test "a spread needs two faces that lie open, and that can both be drawn on" {
 
 test "nothing is laid out before the count of pages" {
   message = "a 'pages' line has to come before this"
-  for line in ["draw 1-2", "bare 1", "bare 1-2", "draw spread 1"] {
+  for line in ["draw 1-2", "bare 1", "bare 1-2", "draw spread 1", "number 1-2 none"] {
     expect parse("{line}\npages 2\npause 1 1") fails BadBook { line: 1, message }
   }
 }

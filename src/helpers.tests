@@ -6,6 +6,7 @@ import ./binding { Binding }
 import ./book { Book, Stiffness, Stock }
 import ./layout { Layout }
 import ./motion { Move, Pose }
+import ./numbering { Numbering, Styles }
 import ./spine { Vec2 }
 
 pub table Format | width: F64 | height: F64 {
@@ -60,7 +61,7 @@ pub fn Instant.stock(self) -> Stock {
 }
 
 test "every generated book can be bound" (now: Instant) {
-  layout = Layout(now.binding(), [], [])
+  layout = Layout(now.binding(), [], [], Numbering(Styles(now.binding().pages)))
   expect Book(now.binding(), now.stock(), black, black, layout, []) succeeds
 }
 

@@ -4,6 +4,7 @@ import vectors { vec2 }
 import ./art { Mark, Point, Shape }
 import ./binding { Binding, Face, PageRange, Spread }
 import ./lettering
+import ./numbering { Numbering }
 
 // Words are lettered only when their face is in sight. `middle` is the middle of their baseline.
 pub type Figure = shape(Shape) | text(words: Text, middle: Point, height: F64)
@@ -23,13 +24,19 @@ pub data Drawing { target: Target, items: List<Item> = [] }
 // the book is divided into sections, and each lists the drawings that touch it.
 pub type Layout {
   pub readonly drawings: List<Drawing>,
+  pub readonly numbering: Numbering,
   is_bare: List<Bool>,
   sections: List<List<Size>>,
 }
 
 const section_pages = 1024
 
-pub fn Layout.new(binding: Binding, take drawings: List<Drawing>, bare: [PageRange]) -> Layout {
+pub fn Layout.new(
+  binding: Binding,
+  take drawings: List<Drawing>,
+  bare: [PageRange],
+  take numbering: Numbering,
+) -> Layout {
   require bare.all(range => range.last <= binding.pages)
 
   // This takes in the blank side after an odd last page.
@@ -39,7 +46,7 @@ pub fn Layout.new(binding: Binding, take drawings: List<Drawing>, bare: [PageRan
     indexes.filter(index => drawings[index].target.touches(section))
   })
 
-  Layout { drawings, is_bare: covered_pages(bare, last), sections }
+  Layout { drawings, numbering, is_bare: covered_pages(bare, last), sections }
 }
 
 // Says of each page, from 0 to `last`, whether any of the ranges has it. Going through every page
