@@ -60,6 +60,8 @@ may take in the inside of a cover, but not the blank side after an odd last page
 A page is always named by its place in the book, whatever number it carries. Roman and arabic each
 count their own pages from 1, drawn or not. A `number` line has to start on an odd page and end on
 an even page or the last. It can't overlap another, or bring the roman pages above 3999.
+Each `#` in a `text` becomes the page's number before it's centered, and on an unnumbered page that
+whole `text` is left out. A cover or a spread can't have one.
 
 A `rect` that's a pixel across or less is as faint as a `line` of its width, and one with no width
 or no height draws nothing. Its weight grows gradually up to three pixels each way, and from there

@@ -75,7 +75,13 @@ fn Draft.read_line(edit self, edit words: Fields) {
 
     color = words.color()
     figure = read_figure(name, edit words)
-    @drawings[@drawings.size - 1].items.push(Item { figure, color })
+    edit drawing = @drawings[@drawings.size - 1]
+    is_on_pages = drawing.target is :face(:page(_)) | :range(_, _)
+    if figure is :text(text, _, _) and text.has('#') and not is_on_pages {
+      fail Mistake { message: "a cover or a spread has no page number for '#'" }
+    }
+
+    drawing.items.push(Item { figure, color })
   } else {
     setting = SettingName.from_name(keyword)
       else fail unexpected(keyword, "a setting, a shape, 'draw' or 'pause'")
@@ -179,7 +185,7 @@ fn read_figure(name: ShapeName, edit words: Fields) -> Figure {
       middle = words.point()
       text = words.rest()
       for character in text.chars {
-        if not lettering.has_glyph(character) {
+        if character != '#' and not lettering.has_glyph(character) {
           fail unexpected("{character}", "A to Z, 0 to 9 or one of .,-'!?")
         }
       }

@@ -121,7 +121,7 @@ test "the blank side after an odd last page can't be drawn on or paused on" {
 
 test "words are written in their order, with one space between them" {
   var words = Fields("8 50 20 At  last -  ho! // Not this.")
-  expect read_figure(:text, edit words).shapes(vec2(0.0, 0.0))
+  expect read_figure(:text, edit words).shapes(vec2(0.0, 0.0), none)
     == lettering.write("AT LAST - HO!", vec2(50.0, 20.0), 8.0)
 }
 
@@ -226,6 +226,21 @@ test "a spread needs two faces that lie open, and that can both be drawn on" {
   for rest in ["", "0", "6", "2-3", "3 left"] {
     expect parse("pages 5\npause 1 1\ndraw spread {rest}") fails BadBook { line: 3, .. }
   }
+}
+
+test "a cover or a spread can't ask for a page number" {
+  face = each("front", "inside-front", "inside-back", "back", "spread 2", "spread inside-front")
+  start = "pages 4\npause 1 1\ndraw {face}\ntext #000000 5 9 9"
+  expect parse("{start} One // Not #2.") succeeds
+  expect parse("{start} No.#") fails BadBook {
+    line: 4,
+    message: "a cover or a spread has no page number for '#'",
+  }
+}
+
+test "words are checked even if they'd be on no page" {
+  start = "pages 4\npause 1 1\n{each("draw 3-3 left", "draw 3")}\ntext #000000 5 9 9"
+  expect parse("{start} # & #\nnumber 1-4 none") fails BadBook { line: 4, .. }
 }
 
 test "nothing is laid out before the count of pages" {

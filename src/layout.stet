@@ -6,7 +6,7 @@ import ./binding { Binding, Face, PageRange, Spread }
 import ./lettering
 import ./numbering { Numbering }
 
-// Words are lettered only when their face is in sight. `middle` is the middle of their baseline.
+// A # in the words stands for the page's number. `middle` is the middle of their baseline.
 pub type Figure = shape(Shape) | text(words: Text, middle: Point, height: F64)
 
 pub data Item { figure: Figure, color: Rgb }
@@ -109,19 +109,24 @@ pub fn Layout.marks(self, face: Face, page_width: F64) -> List<Mark> {
   for index in @reaching(face) {
     drawing = @drawings[index]
     origin = drawing.target.origin_on(face, page_width)
+    number = if face is :page(page) { @numbering.label(page) } else { none }
     for item in drawing.items {
-      for shape in take item.figure.shapes(origin) { marks.push(Mark { shape, color: item.color }) }
+      for shape in take item.figure.shapes(origin, number) {
+        marks.push(Mark { shape, color: item.color })
+      }
     }
   }
 
   marks
 }
 
-pub fn Figure.shapes(self, origin: Point) -> List<Shape> {
+// On a face with no number, words that ask for one are left out.
+pub fn Figure.shapes(self, origin: Point, number: Text?) -> List<Shape> {
   match self {
     :shape(shape) => [shape.moved(origin)]
     :text(words, middle, height) => {
-      lettering.write(words, origin + middle, height) catch _ {
+      filled_in = if words.has('#') { words.replace("#", number else return []) } else { words }
+      lettering.write(filled_in, origin + middle, height) catch _ {
         panic("words are checked as they're read")
       }
     }

@@ -101,3 +101,23 @@ test "the halves of a spread join into the picture that one wide page would have
     }
   }
 }
+
+test "each # becomes the page's number before centering, and needs one" {
+  layout = laid_out(16, """
+    draw 1-16
+      text #000000 8 50 20 -#-#
+      text #000000 8 50 40 Head
+    draw 4
+      text #000000 8 50 60 #
+    number 1-4 roman
+    number 5-6 none
+    """)
+  (page, lines) =
+    each((4, ["-IV-IV", "HEAD", "IV"]), (5, ["", "HEAD", ""]), (16, ["-10-10", "HEAD", ""]))
+  var expected = List<Shape>()
+  for row, words in lines {
+    expected.append(lettering.write(words, vec2(50.0, 20.0 * F64(row + 1)), 8.0))
+  }
+
+  expect layout.marks(:page(page), 500.0).map(mark => mark.shape) == expected
+}
