@@ -6,6 +6,7 @@ stiff, and the spine rolls over as one stack grows and the other shrinks.
 
     stet build -o tmp/turning-pages
     tmp/turning-pages plan examples/voyage.book
+    tmp/turning-pages flatplan examples/voyage.book
     tmp/turning-pages render examples/voyage.book tmp/film
     tmp/turning-pages render examples/voyage.book tmp/still --frame 195 --width 1600 --height 1200
 
@@ -14,6 +15,12 @@ stiff, and the spine rolls over as one stack grows and the other shrinks.
 takes 1.4 MB, so the example's 462 take 665 MB. A whole film replaces any earlier one in its folder.
 Names take a sixth digit past 99999, where `*` lists them out of order, so give a player
 `frame-%05d.ppm`. The exit code is 2 for a bad book or option, and 3 if the output can't be written.
+
+`flatplan` lists each page with its number, and the lines of the file whose `draw` reaches it:
+
+    page 4, numbered IV: blank
+    page 13, numbered 1: lines 8, 21
+    page 201, unnumbered: line 30
 
 ## A book file
 

@@ -31,7 +31,10 @@ pub fn parse(text: Str) -> Book {
   for index, line in text.trim_prefix("\u{feff}").lines() {
     var words = Fields(line)
     if words.peek() is none { continue }
-    draft.read_line(edit words) catch e { fail BadBook { line: index + 1, message: e.message } }
+    number = index + 1
+    draft.read_line(number, edit words) catch e {
+      fail BadBook { line: number, message: e.message }
+    }
   }
 
   pages = draft.pages else fail BadBook { line: none, message: "there's no 'pages' line" }
@@ -53,7 +56,7 @@ pub fn parse(text: Str) -> Book {
 
 fn in_words(length: Millimeters) -> Text { "{length.text().without_trailing_zeros()} mm" }
 
-fn Draft.read_line(edit self, edit words: Fields) {
+fn Draft.read_line(edit self, line: Int, edit words: Fields) {
   keyword = words.word("a keyword")
   if keyword == "pause" {
     face = @read_face(edit words)
@@ -61,7 +64,7 @@ fn Draft.read_line(edit self, edit words: Fields) {
   } else if keyword == "draw" {
     target = @read_target(edit words)
     if target is :face(face) { @give_once(face.label()) }
-    @drawings.push(Drawing { target })
+    @drawings.push(Drawing { line, target })
   } else if keyword == "bare" {
     @bare.push(@read_pages(edit words))
   } else if keyword == "number" {

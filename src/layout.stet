@@ -18,7 +18,7 @@ pub type Hand = left | right
 pub type Target = face(Face) | range(PageRange, Hand?) | spread(Spread)
 
 // A `draw` line, and the shapes that follow it.
-pub data Drawing { target: Target, items: List<Item> = [] }
+pub data Drawing { line: Int, target: Target, items: List<Item> = [] }
 
 // The drawings are in the file's order. So that a face doesn't have to look through all of them,
 // the book is divided into sections, and each lists the drawings that touch it.

@@ -4,6 +4,7 @@ import system
 import ./book { Book, can_be_bound }
 import ./book_file { BadBook }
 import ./film { Film, FrameRate }
+import ./flatplan
 import ./reel
 import ./render { Pixels }
 import ./storyboard
@@ -23,6 +24,8 @@ data Options {
 
 type Command =
   | plan(book: cli.File)  // list the moves and pauses, with their frames
+  // list the pages, with their numbers and the draw lines that reach them
+  | flatplan(book: cli.File)
   | render(book: cli.File, folder: cli.File, Render)  // save the frames as PPM files
 
 data Render {
@@ -46,6 +49,15 @@ fn read_book(file: cli.File) -> Book {
 
 fn print(text: Str) {
   io.with_stdout(add => add(text)) catch e { fail Failure.write_failed("{e}") }
+}
+
+// Many ranges over a long book make far more text than its file has, so it isn't gathered first.
+fn print_flatplan(book: Book) {
+  io.with_stdout(
+    add => for page in 1..=book.binding.pages { add(flatplan.row(book.layout, page)) }
+  ) catch e {
+    fail Failure.write_failed("{e}")
+  }
 }
 
 fn save_frames(file: cli.File, fps: FrameRate, folder: Path, wanted: Render) {
@@ -77,6 +89,7 @@ fn run(options: Options) {
       book = read_book(file)
       print(storyboard.describe(Film.plan(book.binding, book.pauses, options.fps), book.pauses))
     }
+    :flatplan(file) => print_flatplan(read_book(file))
     :render(file, folder, wanted) => save_frames(file, options.fps, folder.path(), wanted)
   }
 }

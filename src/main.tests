@@ -91,6 +91,110 @@ test "a book may be exactly as thick as its pages are wide, whatever its height"
   })
 }
 
+test "flatplan lists each page's number, and the lines that reach it" with scenarios {
+  text = """
+    pages 14
+    number 1-4 roman
+    number 9-10 none
+    pause 5 1
+    draw 3-14 right
+      text #333333 4 130 200 #
+    draw 3-14 left
+      text #333333 4 18 200 #
+    draw 5
+      text #333333 10 74 60 One
+    draw spread 9
+      disc #f2b63c 148 105 50
+    draw 5-12
+      line #999999 0.3 15 20 133 20
+    bare 5
+    bare 9-10
+    """
+  stdout = """
+    page 1, numbered I: blank
+    page 2, numbered II: blank
+    page 3, numbered III: line 5
+    page 4, numbered IV: line 7
+    page 5, numbered 1: line 9
+    page 6, numbered 2: lines 7, 13
+    page 7, numbered 3: lines 5, 13
+    page 8, numbered 4: lines 7, 11, 13
+    page 9, unnumbered: line 11
+    page 10, unnumbered: blank
+    page 11, numbered 5: lines 5, 13
+    page 12, numbered 6: lines 7, 13
+    page 13, numbered 7: line 5
+    page 14, numbered 8: line 7
+
+    """
+  with_tool(() => {
+    write_file("book", text)
+    expect run_command("flatplan book") == CommandResult { stdout }
+  })
+}
+
+test "flatplan lists empty and repeated drawings, and counts roman pages in the book's order"
+    with scenarios {
+  text = """
+    pages 11
+    pause 1 1
+    number 11-11 roman
+    number 3-6 roman
+    bare 1-2
+    draw 4
+    draw spread inside-front
+      rect #d9593d 0 0 296 210
+    draw 4-4
+    draw 3-3 left
+    draw spread 4
+    draw spread 5
+    draw 2-4
+    draw 11
+      text #000000 5 74 200 #
+    """
+  stdout = """
+    page 1, numbered 1: line 7
+    page 2, numbered 2: blank
+    page 3, numbered I: line 13
+    page 4, numbered II: lines 6, 9, 11, 12, 13
+    page 5, numbered III: lines 11, 12
+    page 6, numbered IV: blank
+    page 7, numbered 3: blank
+    page 8, numbered 4: blank
+    page 9, numbered 5: blank
+    page 10, numbered 6: blank
+    page 11, numbered V: line 14
+
+    """
+  with_tool(() => {
+    write_file("book", text)
+    expect run_command("flatplan book") == CommandResult { stdout }
+  })
+}
+
+test "flatplan counts comments and blank lines, and puts no commas in a number" with scenarios {
+  with_tool(() => {
+    write_file("book", "pages 1001\npause 1 1\n{"// A comment.\n\n".repeat(500)}draw 1001")
+    expect run_command("flatplan book").stdout.ends_with("\npage 1001, numbered 1001: line 1003\n")
+  })
+}
+
+test "flatplan refuses the books that plan does, in the same words" with scenarios {
+  (text, reason) = each(
+    ("pages 20\npause 1 1\nnumber 1-4 roman\nnumber 9-11 none\n", "line 4"),
+    ("pages 5\npause 1 1\ndraw spread 5\ndraw spread inside-back\n", "line 4"),
+    ("pages 20\npause 1 1\nnumber 7-12 none\nnumber 1-8 roman\n", "line 4"),
+    ("pages 1481\npause 741 1\n", "thick"),
+    ("pages 2\n", "no 'pause'"),
+  )
+  with_tool(() => {
+    write_file("book", text)
+    ended = run_command("flatplan book")
+    expect ended.exit_code == 2 and ended.stdout == "" and ended.stderr.contains(reason)
+    expect run_command("plan book") == ended and run_command("render book film --frame 1") == ended
+  })
+}
+
 const tiny = "--fps 4 --width 32 --height 24"
 
 fn frame(folder: Str, number: Int) -> List<u8>? {
