@@ -6,13 +6,13 @@ stiff, and the spine rolls over as one stack grows and the other shrinks.
 
     stet build -o tmp/turning-pages
     tmp/turning-pages plan examples/voyage.book
-    tmp/turning-pages flatplan examples/voyage.book
+    tmp/turning-pages flatplan examples/novel.book
     tmp/turning-pages render examples/voyage.book tmp/film
     tmp/turning-pages render examples/voyage.book tmp/still --frame 195 --width 1600 --height 1200
 
 `plan` lists the moves and pauses with their frames. `render` saves frame-00001.ppm and so on, at
 800 by 600 and 24 a second unless you give `--width`, `--height` or `--fps`. A frame of that size
-takes 1.4 MB, so the example's 462 take 665 MB. A whole film replaces any earlier one in its folder.
+takes 1.4 MB, so the voyage's 462 take 665 MB. A whole film replaces any earlier one in its folder.
 Names take a sixth digit past 99999, where `*` lists them out of order, so give a player
 `frame-%05d.ppm`. The exit code is 2 for a bad book or option, and 3 if the output can't be written.
 
@@ -21,6 +21,9 @@ Names take a sixth digit past 99999, where `*` lists them out of order, so give 
     page 4, numbered IV: blank
     page 13, numbered 1: lines 8, 21
     page 201, unnumbered: line 30
+
+examples/voyage.book draws every face by hand. examples/novel.book lays out 416 pages with ranges,
+spreads and page numbers.
 
 ## A book file
 

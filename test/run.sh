@@ -25,3 +25,11 @@ test "$(sort -u sums | wc -l)" -eq 7
 # A book that comes through a pipe has no path to compare with the folder's.
 cat "$book" | "$PROGRAM" render /dev/stdin piped --width 160 --height 120 --frame 195
 cmp piped/frame-00195.ppm "$(frame 195)"
+
+novel=$(dirname "$0")/../examples/novel.book
+"$PROGRAM" flatplan "$novel" > flatplan
+test "$(wc -l < flatplan)" -eq 416
+grep -q '^page 12, numbered XII: lines ' flatplan
+grep -q '^page 204, unnumbered: line ' flatplan
+grep -q '^page 209, numbered 189: line ' flatplan
+"$PROGRAM" render "$novel" novel --fps 4 --width 160 --height 120
