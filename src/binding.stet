@@ -107,6 +107,17 @@ pub data Spread { left: Face, right: Face }
 // This is none if the book is closed at that face, or shows the blank side after an odd last page.
 pub fn Binding.spread_at(self, face: Face) -> Spread? {
   require @has(face)
+  claim (result is none) == (face is :front | :back or (face is :inside_back and @pages % 2 == 1))
+
+  // They're the tops of the left and the right stack, in a pause on that face.
+  claim if result is some(spread) {
+    spread.left == @face(@opening_for(face) - 1, :verso)
+      and spread.right == @face(@opening_for(face), :recto)
+      and (face == spread.left or face == spread.right)
+      and spread.left != spread.right
+      and @has(spread.left)
+      and @has(spread.right)
+  }
 
   if face is :front | :back { return none }
   opening = @opening_for(face)

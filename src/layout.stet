@@ -28,6 +28,36 @@ pub type Layout {
   is_bare: List<Bool>,
   sections: List<List<Size>>,
 }
+  claim every section in 0..@sections.size { lists(@sections[section], @drawings, section) }
+
+spec fn is_rising(indexes: [Size]) -> Bool {
+  every later in 0..indexes.size {
+    every earlier in 0..later { indexes[earlier] < indexes[later] }
+  }
+}
+
+spec fn lists(indexes: [Size], drawings: [Drawing], section: Int) -> Bool {
+  is_rising(indexes)
+    and (every index in indexes { index < drawings.size })
+    and every index in 0..drawings.size {
+      if drawings[index].target.touches(section) { indexes.has(index) }
+    }
+}
+
+// Which faces a drawing is painted on.
+spec fn Layout.is_on(self, target: Target, face: Face) -> Bool {
+  match (target, face) {
+    (:face(own), _) => own == face
+    (:spread(spread), _) => [spread.left, spread.right].has(face)
+    (:range(range, hand), :page(page)) => {
+      range.first <= page <= range.last
+        and (hand != :right or page % 2 == 1)
+        and (hand != :left or page % 2 == 0)
+        and @is_bare.get(page) == false
+    }
+    else => false
+  }
+}
 
 const section_pages = 1024
 
@@ -38,6 +68,11 @@ pub fn Layout.new(
   take numbering: Numbering,
 ) -> Layout {
   require bare.all(range => range.last <= binding.pages)
+  claim identical(result.drawings, old drawings)
+    and result.numbering.by_page == (old numbering).by_page
+  claim every page in 1..=binding.pages {
+    result.is_bare.get(page) == bare.any(range => range.has(page))
+  }
 
   // This takes in the blank side after an odd last page.
   last = 2 * binding.sheets()
@@ -52,11 +87,36 @@ pub fn Layout.new(
 // Says of each page, from 0 to `last`, whether any of the ranges has it. Going through every page
 // of every range would take too long where many overlap.
 fn covered_pages(ranges: [PageRange], last: Size) -> List<Bool> {
+  claim result.size == last + 1
+  claim every page in 0..=last {
+    result[page] == any range in ranges { range.has(page) }
+  }
+
+  // For each page, the first one beyond the longest range that starts there, or else 0.
   var ends = List.filled(last + 1, 0)
-  for range in ranges { ends[range.first] = max(ends[range.first], range.last + 1) }
+  for at, range in ranges {
+    invariant every done in ranges[..at] { done.first <= last and done.last < ends[done.first] }
+    invariant every page in 0..=last {
+      ends[page] == 0
+        or any done in ranges[..at] { done.first == page and done.last + 1 == ends[page] }
+    }
+
+    ends[range.first] = max(ends[range.first], range.last + 1)
+  }
 
   var is_covered = List<Bool>(), furthest = 0
   for page, end in ends {
+    invariant is_covered.size == page
+    invariant every range in ranges {
+      if range.first < page { range.last < furthest }
+    }
+
+    invariant furthest == 0
+      or any range in ranges { range.first < page and range.last + 1 == furthest }
+    invariant every done in 0..page {
+      is_covered[done] == any range in ranges { range.has(done) }
+    }
+
     furthest = max(furthest, end)
     is_covered.push(page < furthest)
   }
@@ -93,6 +153,11 @@ fn Layout.reaches(self, target: Target, face: Face) -> Bool {
 
 // The indexes of the drawings that reach the face, in the file's order.
 pub fn Layout.reaching(self, face: Face) -> List<Size> {
+  claim is_rising(result) and every index in result { index < @drawings.size }
+  claim every index in 0..@drawings.size {
+    result.has(index) == @is_on(@drawings[index].target, face)
+  }
+
   @sections[section_of(face)].filter(index => @reaches(@drawings[index].target, face))
 }
 

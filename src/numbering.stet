@@ -13,11 +13,35 @@ pub table Refusal | message: Str {
 
 // The style of each page, from page 1 at index 0. It's arabic until it's set.
 pub type Styles { pub readonly by_page: List<Style>, roman_pages: Size = 0 }
+  // Both sides of a sheet have the same style.
+  claim every i in 1..@by_page.size {
+    if i % 2 == 1 { @by_page[i] == @by_page[i - 1] }
+  }
+  claim @roman_pages == @by_page.count(style => style == :roman) and @roman_pages <= 3999
 
-pub fn Styles.new(pages: Size) -> Styles { Styles { by_page: List.filled(pages, :arabic) } }
+pub fn Styles.new(pages: Size) -> Styles {
+  claim result.by_page.size == pages and every style in result.by_page { style == :arabic }
+
+  Styles { by_page: List.filled(pages, :arabic) }
+}
+
+spec fn Styles.allow(self, range: PageRange, style: Style) -> Bool {
+  range.first % 2 == 1
+    and (range.last % 2 == 0 or range.last == @by_page.size)
+    and (every i in 0..@by_page.size {
+      if range.has(i + 1) { @by_page[i] == :arabic }
+    })
+    and (style != :roman
+      or @by_page.count(each => each == :roman) + range.last - range.first < 3999)
+}
 
 pub fn Styles.set(edit self, range: PageRange, style: Style) {
   require range.last <= @by_page.size, style != :arabic
+  claim succeeds == (old self).allow(range, style)
+  claim @by_page.size == (old @by_page).size
+  claim every i in 0..@by_page.size {
+    @by_page[i] == if succeeds and range.has(i + 1) { style } else { (old @by_page)[i] }
+  }
 
   (from, to) = (range.first - 1, range.last)
   if from % 2 == 1 or (to % 2 == 1 and to < @by_page.size) { fail Refusal.splits_sheet }
@@ -33,10 +57,27 @@ pub fn Styles.set(edit self, range: PageRange, style: Style) {
 pub data PageNumber { style: Style, count: Int }
 
 pub type Numbering { pub readonly by_page: List<PageNumber> }
+  // In each style the numbers run 1, 2, 3, and the odd ones are on odd pages, which are rectos.
+  claim every i in 0..@by_page.size {
+    @by_page[i].count == 1 + @by_page[..i].count(earlier => earlier.style == @by_page[i].style)
+  }
+
+  claim every i in 0..@by_page.size { @by_page[i].count % 2 == (i + 1) % 2 }
 
 pub fn Numbering.new(styles: Styles) -> Numbering {
+  claim result.by_page.map(number => number.style) == styles.by_page
+
   var by_page = List<PageNumber>(), counts = [0; 3]
-  for style in styles.by_page {
+  for at, style in styles.by_page {
+    invariant by_page.map(number => number.style) == styles.by_page[..at]
+    invariant every kind: Style {
+      counts[Int(kind)] == by_page.count(number => number.style == kind)
+    }
+
+    invariant every kind: Style {
+      (counts[Int(kind)] % 2 == 1) == (at % 2 == 1 and styles.by_page[at - 1] == kind)
+    }
+
     counts[Int(style)] += 1
     by_page.push(PageNumber { style, count: counts[Int(style)] })
   }
