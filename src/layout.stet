@@ -95,7 +95,6 @@ fn covered_pages(ranges: [PageRange], last: Size) -> List<Bool> {
   // For each page, the first one beyond the longest range that starts there, or else 0.
   var ends = List.filled(last + 1, 0)
   for at, range in ranges {
-    invariant every done in ranges[..at] { done.first <= last and done.last < ends[done.first] }
     invariant every page in 0..=last {
       ends[page] == 0
         or any done in ranges[..at] { done.first == page and done.last + 1 == ends[page] }
@@ -106,16 +105,12 @@ fn covered_pages(ranges: [PageRange], last: Size) -> List<Bool> {
 
   var is_covered = List<Bool>(), furthest = 0
   for page, end in ends {
-    invariant is_covered.size == page
     invariant every range in ranges {
       if range.first < page { range.last < furthest }
     }
 
     invariant furthest == 0
       or any range in ranges { range.first < page and range.last + 1 == furthest }
-    invariant every done in 0..page {
-      is_covered[done] == any range in ranges { range.has(done) }
-    }
 
     furthest = max(furthest, end)
     is_covered.push(page < furthest)

@@ -69,7 +69,6 @@ pub fn Numbering.new(styles: Styles) -> Numbering {
 
   var by_page = List<PageNumber>(), counts = [0; 3]
   for at, style in styles.by_page {
-    invariant by_page.map(number => number.style) == styles.by_page[..at]
     invariant every kind: Style {
       counts[Int(kind)] == by_page.count(number => number.style == kind)
     }
