@@ -99,6 +99,16 @@ Of the limit on thickness:
 - No film is planned or saved for a book that's over it, and no other book is refused as too thick.
   Turning the file's numbers into the exact lengths that are compared is only tested.
 
+Of laying out the pages:
+- In each style the numbers run 1, 2, 3 with none skipped or repeated, and the odd ones are on the
+  right. Spelling a page's number and putting it in a `text` is only tested.
+- A `number` range is refused just when it overlaps an earlier one, brings the roman pages above
+  3999 or splits a sheet. Otherwise it sets its own pages and no others.
+- The drawings that are found for a face are just those that reach it, once each and in the order
+  given, with ranges kept off bare pages. Painting them and listing their lines is only tested.
+- A spread takes the two faces that lie open in a pause on its face. It's refused just on the
+  outside of a cover, or beside the blank side after an odd last page.
+
 Of saving:
 - `render` saves the frames in order, each under its own name and with the picture that's painted
   for its own pose, and doesn't succeed unless it has saved them all. With `--frame` it saves just
@@ -118,6 +128,13 @@ On generated rectangles, in the finished pixels of a leaf at any angle:
 - One of up to a pixel has the ink of a line, within a quarter, and one with no width has none.
 - On a cover, those of three pixels or more look like their polygons.
 
+On generated layouts of up to 14 pages, against a model that writes out every face by hand:
+- The flatplan is the model's, and every face has the same shapes and page number. The finished
+  pixels are the same too, at rest and in the air.
+
+On generated spreads:
+- The two halves join into the picture that one page of twice the width would have.
+
 On generated folders:
 - All of an earlier film's later frames are removed, and folders are left alone.
 
@@ -125,6 +142,8 @@ On examples:
 - In the finished pixels, the right artwork is on each side and is never mirrored: at rest, in a
   single turn, in a riffle and on a moving cover. Words read from left to right.
 - A rectangle's weight changes gradually, and a band of wide ones has no seams.
+- A spread runs through the gutter with no gap, in the finished pixels of a thin book.
+- Every roman number is spelled properly.
 - How paper curls, the pace of a riffle, the shading and the shadows.
 - Reading the book file, reading and handing over the options, the text of `plan`, and the names of
   the files.

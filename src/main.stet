@@ -24,8 +24,7 @@ data Options {
 
 type Command =
   | plan(book: cli.File)  // list the moves and pauses, with their frames
-  // list the pages, with their numbers and the draw lines that reach them
-  | flatplan(book: cli.File)
+  | flatplan(book: cli.File)  // list each page's number, and the draw lines that reach it
   | render(book: cli.File, folder: cli.File, Render)  // save the frames as PPM files
 
 data Render {
