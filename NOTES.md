@@ -1,7 +1,9 @@
 # Notes
 
 ## Open questions
-None.
+- Is it right that `facing` moves words but doesn't mirror them? Everything in such a drawing is to
+  lie as far from the gutter on both pages. For each letter to do so, the left page would have to
+  read mirrored, which rule 2 forbids. So rule 12 holds of a `text` as a whole, by its middle.
 
 ## Rules that must always hold
 1. Every sheet carries its own two consecutive pages.
@@ -18,6 +20,8 @@ None.
 10. Every face looks as if I had written out by hand just what reaches it, as the flatplan says, at
     rest or in the air.
 11. A spread's halves meet at the gutter, with nothing lost or doubled.
+12. Everything in a `facing` drawing lies as far from the gutter on a left page as on a right one,
+    at rest or in the air. A `text` does so by its middle, and still reads from left to right.
 
 ## Other rules
 - A page lies flat when nothing is in the air and nothing moves, even if it rolls into the gutter or
@@ -26,8 +30,10 @@ None.
 - A pause is rounded up to whole frames, and lasts from 0.001 seconds to a day. Two in a row at the
   same opening add up.
 - A book needs at least one pause. A setting, or a single face's `draw`, may be given only once.
-- `draw 4-4` is a range, so it may be repeated and `bare 4` keeps it off. Only a range takes `left`
-  or `right`.
+- `draw 4-4` is a range, so it may be repeated and `bare 4` keeps it off. Only a range takes `left`,
+  `right` or `facing`, and only one of them.
+- `facing` reflects its own drawing on every even page that it reaches, by the book's page width,
+  even if that page's neighbor is bare or outside the range.
 - `number` takes only a range, even for one last page, and only `roman` or `none`.
 - A `bare` or `number` line among a drawing's shapes doesn't end that drawing.
 - A spread's halves meet on the paper. In a thick book they roll into the gutter as any page does,
