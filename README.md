@@ -51,6 +51,7 @@ turned one at a time, and more are riffled.
 | `pause FACE SECONDS` | a FACE is a page number, `front`, `inside-front`, `inside-back` or `back` |
 | `draw FACE` | the shapes that follow go on this face, with later ones on top |
 | `draw A-B` | they go on each page from A to B. Add `right` for just the odd ones, or `left` for the even |
+| `draw A-B facing` | they go on the odd pages as written, and on the even ones reflected about the gutter |
 | `draw spread FACE` | they go across the two faces that lie open in a pause on FACE |
 | `bare PAGE`, `bare A-B` | keeps every range's shapes off these pages |
 | `number A-B roman`, `number A-B none` | how these pages are numbered. All others are arabic |
@@ -66,6 +67,11 @@ Lengths are in millimeters, from the top left corner of the page as it's read. A
 Ranges and spreads may overlap anything, and whatever reaches a face is painted in the file's order.
 In a spread, X runs from the left face's left edge, with the gutter at one page's width. A spread
 may take in the inside of a cover, but not the blank side after an odd last page.
+
+Lay out a `facing` drawing for a right-hand page. What's X from the left edge there is X from the
+right edge on a left-hand page, so on 148 mm pages `rect #2f7f9e 138 20 10 30` is a tab at the outer
+edge of both. A `text` is centered on the reflected X, and still reads from left to right. Only a
+range takes `facing`, and never with `left` or `right`.
 
 A page is always named by its place in the book, whatever number it carries. Roman and arabic each
 count their own pages from 1, drawn or not. A `number` line has to start on an odd page and end on

@@ -78,6 +78,21 @@ pub fn Shape.moved(self, step: Point) -> Shape {
   }
 }
 
+// The point that's as far from a page's right edge as this one is from its left.
+pub fn reflect(point: Point, page_width: F64) -> Point { vec2(page_width - point.x, point.y) }
+
+pub fn Shape.reflected(self, page_width: F64) -> Shape {
+  match self {
+    :disc(center, radius) => :disc(reflect(center, page_width), radius)
+    :ring(center, radius, width) => :ring(reflect(center, page_width), radius, width)
+
+    // Its top right corner becomes its top left.
+    :rect(corner, size) => :rect(reflect(corner + vec2(size.x, 0.0), page_width), size)
+    :polygon(corners) => :polygon(corners.map(corner => reflect(corner, page_width)))
+    :line(points, width) => :line(points.map(point => reflect(point, page_width)), width)
+  }
+}
+
 fn Shape.bounds(self) -> (Point, Point) {
   match self {
     :disc(center, radius) => bounds_around([center], radius)

@@ -5,7 +5,7 @@ import ./binding { Binding, Face, PageCount, PageRange, max_pages }
 import ./book { Book, Millimeters, Stock }
 import ./fields { Fields, Mistake, unexpected }
 import ./film { Pause }
-import ./layout { Drawing, Figure, Hand, Item, Layout, Target }
+import ./layout { Drawing, Figure, Item, Layout, Placement, Target }
 import ./lettering
 import ./numbering { Numbering, Style, Styles }
 
@@ -141,8 +141,15 @@ fn Draft.read_target(self, edit words: Fields) -> Target {
 
   if not words.is_at_range() { return :face(@read_face(edit words)) }
   range = words.page_range(@page_count())
-  if words.peek() is none { return :range(range, none) }
-  :range(range, words.read("left or right", word => Hand.from_name(word)))
+  if words.peek() is none { return :range(range, :alike) }
+  :range(range, words.read("left, right or facing", word => placement_named(word)))
+}
+
+table placement_named(word: Str) -> Placement? {
+  "left"   => :only(:left)
+  "right"  => :only(:right)
+  "facing" => :facing
+  else     => none
 }
 
 // Reads a range, or a single page.

@@ -201,7 +201,7 @@ test "a range has to be in order, and within the book" {
 
 test "a mistake in laying out the pages is reported with its line" {
   cases: List<(Text, Text)> = [
-    ("draw 1-4 odd", "expected left or right, but found 'odd'"),
+    ("draw 1-4 odd", "expected left, right or facing, but found 'odd'"),
     ("draw 1-4 left right", "expected the end of the line, but found 'right'"),
     ("draw 3 right", "expected the end of the line, but found 'right'"),
     ("bare 1-4 left", "expected the end of the line, but found 'left'"),
@@ -214,6 +214,32 @@ test "a mistake in laying out the pages is reported with its line" {
   ]
   for (line, message) in cases {
     expect parse("pages 9\ndraw 1\n{line}") fails BadBook { line: 3, message }
+  }
+}
+
+test "only a range takes facing, and never with left or right" {
+  message = "expected the end of the line, but found"
+  for (start, word) in [
+    ("draw 1-4 facing", "left"),
+    ("draw 1-4 facing", "right"),
+    ("draw 1-4 facing", "facing"),
+    ("draw 1-4 left", "facing"),
+    ("draw 1-4 right", "facing"),
+    ("draw 4", "facing"),
+    ("draw back", "facing"),
+    ("draw spread 4", "facing"),
+    ("bare 1-4", "facing"),
+    ("number 1-4 roman", "facing"),
+  ] {
+    expect parse("pages 9\npause 1 1\n{start}") succeeds
+    expect parse("pages 9\npause 1 1\n{start} {word}") fails BadBook {
+      line: 3,
+      message: "{message} '{word}'",
+    }
+  }
+
+  for line in ["facing", "draw facing", "draw facing 1-4", "draw spread 2-3 facing"] {
+    expect parse("pages 9\npause 1 1\n{line}") fails BadBook { line: 3, .. }
   }
 }
 

@@ -1,7 +1,7 @@
 // What's drawn where in the book.
 import shading { Rgb }
 import vectors { vec2 }
-import ./art { Mark, Point, Shape }
+import ./art { Mark, Point, Shape, reflect }
 import ./binding { Binding, Face, PageRange, Spread }
 import ./lettering
 import ./numbering { Numbering }
@@ -14,8 +14,10 @@ pub data Item { figure: Figure, color: Rgb }
 // Odd pages are on the right.
 pub type Hand = left | right
 
-// A range with no hand takes the pages on both.
-pub type Target = face(Face) | range(PageRange, Hand?) | spread(Spread)
+// How a drawing goes on a range's pages. A facing one is on both hands, and reflected on the left.
+pub type Placement = alike | only(Hand) | facing
+
+pub type Target = face(Face) | range(PageRange, Placement) | spread(Spread)
 
 // A `draw` line, and the shapes that follow it.
 pub data Drawing { line: Int, target: Target, items: List<Item> = [] }
@@ -49,10 +51,10 @@ spec fn Layout.is_on(self, target: Target, face: Face) -> Bool {
   match (target, face) {
     (:face(own), _) => own == face
     (:spread(spread), _) => [spread.left, spread.right].has(face)
-    (:range(range, hand), :page(page)) => {
+    (:range(range, placement), :page(page)) => {
       range.first <= page <= range.last
-        and (hand != :right or page % 2 == 1)
-        and (hand != :left or page % 2 == 0)
+        and (placement != :only(:right) or page % 2 == 1)
+        and (placement != :only(:left) or page % 2 == 0)
         and @is_bare.get(page) == false
     }
     else => false
@@ -139,9 +141,10 @@ fn Layout.reaches(self, target: Target, face: Face) -> Bool {
   match target {
     :face(own) => face == own
     :spread(spread) => face == spread.left or face == spread.right
-    :range(range, hand) => {
+    :range(range, placement) => {
       :page(page) = face else return false
-      range.has(page) and (hand is none or hand == hand_of(page)) and not @is_bare[page]
+      if placement is :only(hand) and hand != hand_of(page) { return false }
+      range.has(page) and not @is_bare[page]
     }
   }
 }
@@ -163,21 +166,38 @@ fn Target.origin_on(self, face: Face, page_width: F64) -> Point {
   vec2(if is_right_half { -page_width } else { 0.0 }, 0.0)
 }
 
+fn Target.is_reflected_on(self, face: Face) -> Bool {
+  self is :range(_, :facing) and face is :page(page) and hand_of(page) == :left
+}
+
 // All that's painted on the face, from the bottom up.
 pub fn Layout.marks(self, face: Face, page_width: F64) -> List<Mark> {
   var marks = List<Mark>()
   for index in @reaching(face) {
     drawing = @drawings[index]
     origin = drawing.target.origin_on(face, page_width)
+    is_reflected = drawing.target.is_reflected_on(face)
     number = if face is :page(page) { @numbering.label(page) } else { none }
     for item in drawing.items {
-      for shape in take item.figure.shapes(origin, number) {
-        marks.push(Mark { shape, color: item.color })
+      shapes = if is_reflected {
+        item.figure.reflected(page_width).shapes(origin, number)
+      } else {
+        item.figure.shapes(origin, number)
       }
+
+      for shape in take shapes { marks.push(Mark { shape, color: item.color }) }
     }
   }
 
   marks
+}
+
+// No page may read mirrored, so words only move to the other side of it.
+fn Figure.reflected(self, page_width: F64) -> Figure {
+  match self {
+    :shape(shape) => :shape(shape.reflected(page_width))
+    :text(words, middle, height) => :text(words, reflect(middle, page_width), height)
+  }
 }
 
 // On a face with no number, words that ask for one are left out.

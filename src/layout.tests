@@ -121,3 +121,38 @@ test "each # becomes the page's number before centering, and needs one" {
 
   expect layout.marks(:page(page), 500.0).map(mark => mark.shape) == expected
 }
+
+test "a facing range is reflected on its even pages, alone or not, and nothing else is" {
+  lines = [
+    "draw 1-7 facing",
+    dot(1),
+    "draw 1-8",
+    dot(2),
+    "draw 4-4 facing",
+    dot(3),
+    "draw 4",
+    dot(4),
+    "bare 5-6",
+  ]
+  layout = laid_out(8, lines.join("\n"))
+  expect dots_on(layout, :page(3)) == [1.0, 2.0]
+  expect dots_on(layout, :page(4)) == [499.0, 2.0, 497.0, 4.0]
+  expect dots_on(layout, :page(6)) == []
+  expect dots_on(layout, :page(7)) == [1.0, 2.0]
+  expect dots_on(layout, :page(8)) == [2.0]
+  expect pages_reached(3, "draw 1-3 facing") == [1, 2, 3]
+}
+
+test "a tab at a right page's outer edge is at a left page's too" {
+  layout = laid_out(2, "draw 1-2 facing\nrect #2f7f9e 138 20 10 30")
+  (page, x) = each((1, 138.0), (2, 0.0))
+  expect layout.marks(:page(page), 148.0).map(mark => mark.shape)
+    == [:rect(vec2(x, 20.0), vec2(10.0, 30.0))]
+}
+
+test "facing words move to the other side, and don't read mirrored" {
+  layout = laid_out(14, "draw 1-14 facing\ntext #000000 8 450 20 Leaf #\nnumber 13-14 none")
+  (page, words, x) = each((9, "LEAF 9", 450.0), (12, "LEAF 12", 50.0), (14, "", 50.0))
+  expect layout.marks(:page(page), 500.0).map(mark => mark.shape)
+    == lettering.write(words, vec2(x, 20.0), 8.0)
+}

@@ -195,6 +195,73 @@ test "flatplan refuses the books that plan does, in the same words" with scenari
   })
 }
 
+test "flatplan lists a facing range as it does any other" with scenarios {
+  text = """
+    pages 8
+    number 1-2 roman
+    pause 3 1
+    draw 2-7 facing
+      rect #2f7f9e 138 20 10 30
+    draw 1-8 left
+      line #999999 0.3 15 20 133 20
+    bare 5-6
+    draw 6
+      disc #f2b63c 74 105 20
+    """
+  stdout = """
+    page 1, numbered I: blank
+    page 2, numbered II: lines 4, 6
+    page 3, numbered 1: line 4
+    page 4, numbered 2: lines 4, 6
+    page 5, numbered 3: blank
+    page 6, numbered 4: line 9
+    page 7, numbered 5: line 4
+    page 8, numbered 6: line 6
+
+    """
+  with_tool(() => {
+    write_file("book", text)
+    expect run_command("flatplan book") == CommandResult { stdout }
+  })
+}
+
+test "a facing range may be one page long, and may be repeated" with scenarios {
+  text = """
+    pages 5
+    pause 1 1
+    draw 4-4 facing
+    draw spread 4
+    draw 1-5 facing
+      disc #c03020 130 190 5
+    draw 4-4 facing
+    """
+  stdout = """
+    page 1, numbered 1: line 5
+    page 2, numbered 2: line 5
+    page 3, numbered 3: line 5
+    page 4, numbered 4: lines 3, 4, 5, 7
+    page 5, numbered 5: lines 4, 5
+
+    """
+  with_tool(() => {
+    write_file("book", text)
+    expect run_command("flatplan book") == CommandResult { stdout }
+  })
+}
+
+test "a misplaced facing is refused with its line" with scenarios {
+  (command, lines, word) = each(
+    ("plan book", "draw 1-8 facing\ndraw 1-8 facing left", "left"),
+    ("flatplan book", "draw 4-4 facing\ndraw 4 facing", "facing"),
+    ("render book film --frame 1", "draw 4-5 facing\ndraw spread 4 facing", "facing"),
+  )
+  with_tool(() => {
+    write_file("book", "pages 8\npause 1 1\n{lines}\n")
+    expect run_command(command)
+      == refusal(2, "line 4: expected the end of the line, but found '{word}'")
+  })
+}
+
 const tiny = "--fps 4 --width 32 --height 24"
 
 fn frame(folder: Str, number: Int) -> List<u8>? {
@@ -225,6 +292,53 @@ test "the files of a pause show its page, at the size that was asked" with scena
       has_red = pixels.chunks(3).any(pixel => pixel[0] > 200 and pixel[1] == 0)
       expect has_red == (12 <= number <= 16)
     }
+  })
+}
+
+test "facing pages look as if each hand were drawn, wherever the size stands" with scenarios {
+  facing = """
+    pages 40
+    pause 21 1
+    draw 1-40 facing
+      rect #2f7f9e 105 20 25 30
+      line #555555 1.5 10 70 90 70
+      line #555555 1.5 10 80 60 80
+      polygon #c03020 70 110 110 130 70 150
+      ring #24483c 2 100 175 10
+      disc #f2b63c 20 175 8
+    draw 20
+      disc #000000 20 130 8
+    size 120 200
+    """
+  by_hand = """
+    pages 40
+    size 120 200
+    pause 21 1
+    draw 1-40 right
+      rect #2f7f9e 105 20 25 30
+      line #555555 1.5 10 70 90 70
+      line #555555 1.5 10 80 60 80
+      polygon #c03020 70 110 110 130 70 150
+      ring #24483c 2 100 175 10
+      disc #f2b63c 20 175 8
+    draw 1-40 left
+      rect #2f7f9e -10 20 25 30
+      line #555555 1.5 110 70 30 70
+      line #555555 1.5 110 80 60 80
+      polygon #c03020 50 110 10 130 50 150
+      ring #24483c 2 20 175 10
+      disc #f2b63c 100 175 8
+    draw 20
+      disc #000000 20 130 8
+    """
+  with_tool(() => {
+    for (name, text) in [("facing", facing), ("by-hand", by_hand)] {
+      write_file("{name}.book", text)
+      expect run_command("render {name}.book {name} --frame 95")
+        == CommandResult { stdout: "saved 1 frame\n" }
+    }
+
+    expect frame("facing", 95) is some(picture) and frame("by-hand", 95) == picture
   })
 }
 
