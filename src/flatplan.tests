@@ -7,15 +7,29 @@ import ./render
 type Pages = Int where 1 <= it <= 14
 type Pick = Int where 0 <= it <= 17
 
+// What follows a range.
+table Suffix | word: Str {
+  plain      | ""
+  left       | "left"
+  right      | "right"
+  facing     | "facing"
+}
+
 type Wish =
   | single(Pick)
-  | range(Pick, Pick, is_right: Bool?)
+  | range(Pick, Pick, Suffix)
   | spread(Pick)
   | bare(Pick, Pick)
   | number(Pick, Pick, is_roman: Bool)
 
 // The model counts faces in reading order, from -1 for the front cover, so a page is its own place.
-data Draw { line: Int, places: List<Int>, is_range: Bool = false, is_spread: Bool = false }
+data Draw {
+  line: Int,
+  places: List<Int>,
+  is_range: Bool = false,
+  is_spread: Bool = false,
+  is_facing: Bool = false,
+}
 
 type Model {
   pages: Int,
@@ -70,12 +84,11 @@ fn Model.add(edit self, wish: Wish) {
         @add_draw(Draw { line, places: [place] })
       }
     }
-    :range(a, b, is_right) => {
+    :range(a, b, suffix) => {
       (span, pages) = @span(a, b)
-      hand = if is_right is none { "" } else if is_right == true { "right" } else { "left" }
-      @text.add("draw {span} {hand}\n")
-      places = pages.filter(page => is_right != (page % 2 == 0))
-      @add_draw(Draw { line, places, is_range: true })
+      @text.add("draw {span} {suffix.word}\n")
+      places = pages.filter(page => suffix != if page % 2 == 0 { :right } else { :left })
+      @add_draw(Draw { line, places, is_range: true, is_facing: suffix is :facing })
     }
     :spread(pick) => {
       place = @place(pick)
@@ -106,15 +119,21 @@ fn Model.add(edit self, wish: Wish) {
 
 fn Model.add_draw(edit self, take draw: Draw) {
   can_be_numbered = not draw.is_spread and draw.places.all(place => 1 <= place <= @pages)
-  @text.add(draw.shapes(0, if can_be_numbered { "#" } else { none }))
+  @text.add(draw.shapes(x => x, if can_be_numbered { "#" } else { none }))
   @draws.push(draw)
 }
 
 // Each drawing has its own color, and overlaps the others. A spread's disc crosses the gutter.
-fn Draw.shapes(self, left: Int, number: Text?) -> Text {
+fn Draw.shapes(self, to_x: fn(Int) -> Int, number: Text?) -> Text {
   color = "#{(@line * 0x3d6f95 % 0x1000000).hex(6)}"
-  disc = "disc {color} {(if @is_spread { 140 } else { 70 }) + @line % 16 - left} {60 + @line} 55\n"
-  if number is some(label) { "{disc}text {color} 30 74 {150 + @line} -{label}\n" } else { disc }
+  x = (if @is_spread { 140 } else { 70 }) + @line % 16
+  shapes = """
+    disc {color} {to_x(x)} {60 + @line} 55
+    rect {color} {min(to_x(x + 40), to_x(x + 65))} 10 25 30
+
+    """
+  label = number else return shapes
+  "{shapes}text {color} 30 {to_x(60)} {150 + @line} -{label}\n"
 }
 
 fn Model.reaching(self, place: Int) -> List<Draw> {
@@ -136,7 +155,9 @@ fn Model.by_hand(self) -> Text {
     text.add("draw {@name(place)}\n")
     for draw in @reaching(place) {
       left = if draw.is_spread and place % 2 == 1 { 148 } else { 0 }
-      text.add(draw.shapes(left, if draw.is_spread { none } else { @number(place) }))
+      is_from_right = draw.is_facing and place % 2 == 0
+      number = if draw.is_spread { none } else { @number(place) }
+      text.add(draw.shapes(x => if is_from_right { 148 - x } else { x - left }, number))
     }
   }
 
