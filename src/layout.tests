@@ -1,5 +1,6 @@
 import ./book_file
-import ./helpers { square }
+import ./helpers { Format, square }
+import ./model
 
 fn laid_out(pages: Int, lines: Str) -> Layout {
   book_file.parse("pages {pages}\npause 1 1\nsize 500 500\nthickness 0.01\n{lines}").layout
@@ -148,6 +149,38 @@ test "a tab at a right page's outer edge is at a left page's too" {
   (page, x) = each((1, 138.0), (2, 0.0))
   expect layout.marks(:page(page), 148.0).map(mark => mark.shape)
     == [:rect(vec2(x, 20.0), vec2(10.0, 30.0))]
+}
+
+// This asks nothing of how shapes are reflected. It finds each point as the painter does, by its
+// distance from the spine. The shapes may run off any edge, and a rectangle may be fine or wide.
+test "a facing shape's ink is as far from the gutter on both hands" (
+  format: Format,
+  start: u8,
+  reach: u8,
+  blur: u8,
+) {
+  (wide, high) = (format.width, format.height)
+  (x, size) = (wide * (F64(start) - 27.3) / 200.0, wide * F64(reach) / 250.0)
+  y = high / 2.0
+  pixel = square(wide * F64(Int(blur) + 1) / 5000.0)
+  for shape in [
+    "rect #000000 {x} {y - 1.0} {size} 3",
+    "disc #000000 {x} {y} {size}",
+    "ring #000000 {wide / 30.0} {x} {y} {size}",
+    "polygon #000000 {x} 0 {x + size} {y} {x} {high}",
+    "line #000000 {wide / 30.0} {x} 0 {x + size} {y} {wide} {high}",
+  ] {
+    book = book_file.parse("pages 4\npause 1 1\ndraw 2-3 facing\n{shape}\nsize {wide} {high}")
+    (left, right) = (book.artwork(:page(2)), book.artwork(:page(3)))
+    for up in [0.3 * high, y, y + 0.9] {
+      for step in 0..=100 {
+        place = vec2(wide * F64(step) / 100.0, up)
+        on_left = left.color_at(model.artwork_point(place, :verso, book.stock), pixel)
+        on_right = right.color_at(model.artwork_point(place, :recto, book.stock), pixel)
+        expect (on_left.r - on_right.r).abs() < 1e-5
+      }
+    }
+  }
 }
 
 test "facing words move to the other side, and don't read mirrored" {

@@ -109,6 +109,27 @@ test "a mark is where it was drawn, on a page of any size and stiffness" {
   expect (found - seen_at(book, pose, 3, out, high - y)).length() < 1.0
 }
 
+test "a facing mark is as far from the gutter on both sides of a sheet, at rest or in the air" {
+  wide = each(120.0, 200.0)
+  ms = each(0, 300, 800, 1100)
+  book = book_file.parse("""
+    pages 12
+    pause 1 1
+    paper #000000
+    cloth #000000
+    draw 5-6 facing
+      rect {Ink.red.hex} 80 140 30 30
+      text {Ink.green.hex} 40 70 90 H
+    size {wide} 210
+    """)
+  pose = Move.toward(book.binding, 3, 4).pose(ms)
+  picture = ppm(book, pose, width, height)
+  for (ink, out, up) in [(Ink.red, 95.0, 55.0), (Ink.green, 70.0, 140.0)] {
+    found = find(picture, ink) else panic("the mark isn't in sight")
+    expect (found - seen_at(book, pose, 3, out, up)).length() < 1.0
+  }
+}
+
 test "a cover in the air shows its own two faces, and neither is mirrored" {
   (face, cover, is_seen_from_right) = each(
     ("front", 0, true),
@@ -309,6 +330,22 @@ test "a line of text starts at the left, on either side of a leaf" {
 
   // Most of each line's ink is in its W.
   expect red.x < blue.x - 3.0 and green.x > blue.x + 3.0
+}
+
+test "facing words start at the left on both sides of a sheet, at rest or in the air" {
+  book = book_file.parse("""
+    pages 12
+    pause 1 1
+    paper #000000
+    cloth #000000
+    draw 5-6 facing
+      text {Ink.red.hex} 30 90 80 W -
+      text {Ink.green.hex} 30 90 180 - W
+      disc {Ink.blue.hex} 90 110 12
+    """)
+  pose = Move.toward(book.binding, 3, 4).pose(each(0, 250, 850, 1100))
+  [red, green, blue] = marks(book, pose) else panic("an ink is missing")
+  expect red.x < blue.x - 2.0 and green.x > blue.x + 2.0
 }
 
 test "the pages' edges shift from the right to the left as the book is read" {
