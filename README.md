@@ -112,6 +112,9 @@ Of laying out the pages:
   3999 or splits a sheet. Otherwise it sets its own pages and no others.
 - The drawings that are found for a face are just those that reach it, once each and in the order
   given, with ranges kept off bare pages. Painting them and listing their lines is only tested.
+- Just the even pages of a `facing` range are picked for reflecting. A reflected `text` has the same
+  words, height and baseline, with its X measured from the other edge. Reflecting the other shapes,
+  and painting what's picked, is only tested.
 - A spread takes the two faces that lie open in a pause on its face. It's refused just on the
   outside of a cover, or beside the blank side after an odd last page.
 
@@ -141,6 +144,9 @@ On generated layouts of up to 14 pages, against a model that writes out every fa
 On generated spreads:
 - The two halves join into the picture that one page of twice the width would have.
 
+On generated `facing` shapes, on pages from 10 to 2000 mm wide:
+- The ink is the same at each distance from the gutter, on a left page and on a right one.
+
 On generated folders:
 - All of an earlier film's later frames are removed, and folders are left alone.
 
@@ -149,6 +155,8 @@ On examples:
   single turn, in a riffle and on a moving cover. Words read from left to right.
 - A rectangle's weight changes gradually, and a band of wide ones has no seams.
 - A spread runs through the gutter with no gap, in the finished pixels of a thin book.
+- In the finished pixels, a `facing` mark is as far from the gutter on both sides of a sheet, and
+  its words read from left to right, at rest and in a single turn.
 - Every roman number is spelled properly.
 - How paper curls, the pace of a riffle, the shading and the shadows.
 - Reading the book file, reading and handing over the options, the text of `plan`, and the names of

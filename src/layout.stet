@@ -167,6 +167,11 @@ fn Target.origin_on(self, face: Face, page_width: F64) -> Point {
 }
 
 fn Target.is_reflected_on(self, face: Face) -> Bool {
+  claim if self is not :range(_, :facing) { not result }
+  claim if self is :range(_, :facing) and face is :page(page) and page >= 1 {
+    result == (page % 2 == 0)
+  }
+
   self is :range(_, :facing) and face is :page(page) and hand_of(page) == :left
 }
 
@@ -194,6 +199,10 @@ pub fn Layout.marks(self, face: Face, page_width: F64) -> List<Mark> {
 
 // No page may read mirrored, so words only move to the other side of it.
 fn Figure.reflected(self, page_width: F64) -> Figure {
+  claim if self is :text(words, middle, height) {
+    identical(result, Figure.text(words, vec2(page_width - middle.x, middle.y), height))
+  }
+
   match self {
     :shape(shape) => :shape(shape.reflected(page_width))
     :text(words, middle, height) => :text(words, reflect(middle, page_width), height)
