@@ -88,44 +88,50 @@ A book is refused if its sheets together are thicker than its pages are wide, to
 allows 1480 pages.
 
 ## What's proved
-For every book, list of pauses and frame rate, of the timeline that says where each leaf is:
+The proofs cover where each leaf is in each frame, which drawings go on each face, and the order in
+which frames are saved. A leaf is a sheet or a cover. Three jobs around them are only tested:
+- Reading the book file and the options, and passing them to the proved code.
+- Painting the pictures. So it isn't proved that a frame shows the right artwork, or shows it the
+  right way round.
+- Reporting: the text of `plan` and `flatplan`, the messages and the exit code.
+
+Of the film, for every book, list of pauses and frame rate:
 - Every sheet has its own two consecutive pages, and no page is on two faces.
 - The leaves on the left, in the air and on the right add up to the book. Those in the air are the
   ones between the stacks, and none overtakes another. A cover is only ever in the air alone, and
-  only a riffle has two leaves in the air.
+  only a riffle has more than one leaf in the air.
 - Each pause gets its own run of frames, in the order asked, that lasts as long as asked, rounded up
   to whole frames. In all of those frames nothing is in the air, and the page is on top of a stack.
+  The gutter may still hide some of it.
 - The film starts closed. Each move starts where and when the last move or pause ended, and heads
   for the next pause without passing it. Up to three sheets are turned singly, and more are riffled.
-- Every frame is in one move or one pause, and a frame of a move shows it at that frame's time.
+- Every frame belongs to one move or one pause. In a move, the leaves are where they should be at
+  that frame's time.
 - Within a move, no leaf goes the wrong way or jumps. At two frames a second or more, no leaf gets
   from one stack to the other without a frame in the air. At one, a riffled sheet can.
 
 Of the limit on thickness:
 - No film is planned or saved for a book that's over it, and no other book is refused as too thick.
-  Turning the file's numbers into the exact lengths that are compared is only tested.
 
 Of laying out the pages:
 - In each style the numbers run 1, 2, 3 with none skipped or repeated, and the odd ones are on the
-  right. Spelling a page's number and putting it in a `text` is only tested.
-- A `number` range is refused just when it overlaps an earlier one, brings the roman pages above
-  3999 or splits a sheet. Otherwise it sets its own pages and no others.
-- The drawings that are found for a face are just those that reach it, once each and in the order
-  given, with ranges kept off bare pages. Painting them and listing their lines is only tested.
-- Just the even pages of a `facing` range are picked for reflecting. A reflected `text` has the same
-  words, height and baseline, with its X measured from the other edge. Reflecting the other shapes,
-  and painting what's picked, is only tested.
+  right. Looking up a page's number, spelling it and putting it in a `text` is only tested.
+- A `number` range within the book is refused just when it overlaps an earlier one, brings the roman
+  pages above 3999 or splits a sheet. Otherwise it sets its own pages and no others.
+- Each face gets just the drawings that reach it, once each and in the order given. Ranges are kept
+  off bare pages.
+- Just the even pages of a `facing` range are chosen to be reflected, and reflecting a `text`
+  changes only its X. It's only tested that those pages then get reflected, by the book's page
+  width, and that the other shapes land in the right place.
 - A spread takes the two faces that lie open in a pause on its face. It's refused just on the
-  outside of a cover, or beside the blank side after an odd last page.
+  outside of a cover, or beside the blank side after an odd last page. It isn't proved that its
+  halves meet.
 
 Of saving:
-- `render` saves the frames in order, each under its own name and with the picture that's painted
-  for its own pose, and doesn't succeed unless it has saved them all. With `--frame` it saves just
-  that one.
-- It removes nothing until the whole film is saved, and then only names of later frames.
-
-The proofs stop at the pose: they say nothing of what's in its picture. They start from the book and
-the options as the command hands them over, and take the spelling of a frame's path as given.
+- `render` saves every frame in order, each with its own picture, unless a failure stops it. With
+  `--frame` it saves just that one.
+- It removes nothing until the whole film is saved, and then only files that are named as later
+  frames. How a frame's file is named is only tested, as is sparing the book file.
 
 ## What's only tested
 On generated books of up to 100,000 pages, from 10 to 2000 mm each way, and as thick as is allowed:
@@ -154,7 +160,8 @@ On examples:
 - In the finished pixels, the right artwork is on each side and is never mirrored: at rest, in a
   single turn, in a riffle and on a moving cover. Words read from left to right.
 - A rectangle's weight changes gradually, and a band of wide ones has no seams.
-- A spread runs through the gutter with no gap, in the finished pixels of a thin book.
+- A spread runs through the gutter in order, in the finished pixels of a thin book with black cloth.
+  That test misses a gap between the halves, as wide as a sheet is thick: see REVIEWS.md.
 - In the finished pixels, a `facing` mark is as far from the gutter on both sides of a sheet, and
   its words read from left to right, at rest and in a single turn.
 - Every roman number is spelled properly.
