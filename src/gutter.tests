@@ -1,6 +1,12 @@
 // Two pages that lie open side by side have to meet, so that a spread is one picture.
+import vectors { vec2, vec3 }
 import ./book_file
+import ./camera { Camera }
+import ./curl { Vec3 }
 import ./film { Film }
+import ./helpers { Instant, Weight }
+import ./model { Triangle }
+import ./motion { Move }
 import ./render
 
 test "a blue spread is blue across the gutter, in a pause and in a turn" {
@@ -21,4 +27,61 @@ test "a blue spread is blue across the gutter, in a pause and in a turn" {
   for column in 380..420 {
     expect row[3 * column + 1] <= 10 and row[3 * column + 2] > 50
   }
+}
+
+// The corners of the drawn sheets that lie along the spine.
+fn sewn_corners(triangles: [Triangle], sheets: Int) -> List<Vec3> {
+  paper = triangles.filter(triangle => triangle.finish is :print(leaf) and 1 <= leaf <= sheets)
+  paper.flat_map(triangle => {
+    triangle.corners.filter(corner => corner.place.x == 0.0).map(corner => corner.position)
+  })
+}
+
+test "all the sheets in sight meet along one line, on any paper and at any moment" (now: Instant) {
+  corners = sewn_corners(model.build(now.pose(), now.stock()), now.pose().binding.sheets())
+  expect corners.all(corner => (corner.xz() - corners[0].xz()).length() < 1e-9)
+}
+
+// Every opening is a blue spread, on red paper in green cloth. The pages are small, so that a sheet
+// is several pixels thick. The picture's width is odd, so that a sample can fall on the very seam.
+fn expect_blue_gutter(sheets: Int, thickness: F64, from: Int, goal: Int, percent: Int) {
+  spreads = List.filled_by(sheets, i => "{2 * i + 1}") + ["inside-back"]
+  book = book_file.parse("""
+    pages {2 * sheets}
+    size {max(40.0, F64(sheets) * thickness)} 100
+    thickness {thickness}
+    paper #ff0000
+    cloth #00ff00
+    pause 1 1
+    {spreads.map(face => "draw spread {face}\nrect #0000ff 0 0 300 100").join("\n")}
+    """)
+  move = Move.toward(book.binding, from, goal)
+  pose = move.pose(move.duration_ms() * percent / 100)
+  pixels = render.ppm(book, pose, 121, 90).last_items(3 * 121 * 90)
+  camera = Camera(pose, book.stock, vec2(121.0, 90.0))
+  for corner in sewn_corners(model.build(pose, book.stock), sheets) {
+    seen = camera.project(vec3(corner.x, 75.0, corner.z))
+    middle = seen.y.to_int_clamped(0, 89) * 121 + seen.x.to_int_clamped(0, 120)
+    for at in middle - 5..=middle + 5 {
+      expect pixels[3 * at] == 0 and pixels[3 * at + 1] == 0 and pixels[3 * at + 2] > 50
+    }
+  }
+}
+
+test "no cloth or bare paper shows in the gutter, at rest, in a turn or in a riffle" (
+  count: u8,
+  weight: Weight,
+  from: u8,
+  distance: u8,
+  time: u8,
+) {
+  sheets = Int(count) % 20 + 1
+  start = Int(from) % (sheets + 1)
+  goal = (start + 1 + Int(distance) % sheets) % (sheets + 1)
+  expect_blue_gutter(sheets, weight.thickness, start + 1, goal + 1, Int(time) * 37 % 101)
+}
+
+test "none shows beside a cover as the first or the last sheet turns, or at a book's very middle" {
+  (sheets, from, goal) = each((1, 1, 2), (2, 2, 1), (2, 2, 3), (6, 1, 7), (6, 7, 1))
+  expect_blue_gutter(sheets, 5.0, from, goal, each(0, 20, 40, 50, 60, 80, 100))
 }
