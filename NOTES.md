@@ -19,7 +19,9 @@
    the right.
 10. Every face looks as if I had written out by hand just what reaches it, as the flatplan says, at
     rest or in the air.
-11. A spread's halves meet at the gutter, with nothing lost or doubled.
+11. A spread's halves meet at the gutter, with nothing lost or doubled, however thick the paper, in a
+    pause and while sheets turn. No cloth or bare paper shows between them, but for a hairline at a
+    cover's hinge.
 12. Everything in a `facing` drawing lies as far from the gutter on a left page as on a right one,
     at rest or in the air. A `text` does so by its middle, and still reads from left to right.
 
@@ -36,8 +38,8 @@
   even if that page's neighbor is bare or outside the range.
 - `number` takes only a range, even for one last page, and only `roman` or `none`.
 - A `bare` or `number` line among a drawing's shapes doesn't end that drawing.
-- A spread's halves meet on the paper. In a thick book they roll into the gutter as any page does,
-  which can hide some of the middle from the camera.
+- While a sheet leaves a cover or lands on one, the inner edge of that cover's artwork is drawn out
+  across the spine to meet it.
 - A refused `#` is reported at the line of its `text`. A `text` is checked even if it reaches no
   page.
 - Stiffness changes how far paper curls, and not how long a turn takes.
@@ -53,7 +55,7 @@
 - A rectangle's pixels are counted in the picture, so it gets finer wherever its page turns edge on.
   A fine one has a line's round ends, and runs along its longer side.
 - Where a polygon overlaps itself it's left open, as in the middle of a five-pointed star.
-- A sheet has no thickness in the air. Its stack loses that as it lifts, and gains it as it lands.
+- A sheet has no thickness in the air. That passes from one stack to the other as the sheet turns.
 - A `render` that fails or is stopped leaves the frames that it saved, and the rest of any earlier
   film.
 - After saving a whole film, `render` removes the folder's files that are named as later frames

@@ -135,7 +135,8 @@ Of saving:
 
 ## What's only tested
 On generated books of up to 100,000 pages, from 10 to 2000 mm each way, and as thick as is allowed:
-- Each sheet is drawn as itself, in its own place along the spine, and no facet is mirrored.
+- Each sheet is drawn as itself, and no facet is mirrored.
+- All the sheets in sight meet along one line, between the paper on the left and that on the right.
 - Each drawn stack holds the paper of its sheets, from its cover up to its top sheet.
 - Paper doesn't stretch, jump, or pass through another sheet or a stack. Covers don't bend.
 
@@ -149,6 +150,8 @@ On generated layouts of up to 14 pages, against a model that writes out every fa
 
 On generated spreads:
 - The two halves join into the picture that one page of twice the width would have.
+- In the finished pixels of books of up to 40 pages, on any paper, no cloth or bare paper shows
+  between them: at rest, in a turn, in a riffle or beside a cover.
 
 On generated `facing` shapes, on pages from 10 to 2000 mm wide:
 - The ink is the same at each distance from the gutter, on a left page and on a right one.
@@ -160,8 +163,7 @@ On examples:
 - In the finished pixels, the right artwork is on each side and is never mirrored: at rest, in a
   single turn, in a riffle and on a moving cover. Words read from left to right.
 - A rectangle's weight changes gradually, and a band of wide ones has no seams.
-- A spread runs through the gutter in order, in the finished pixels of a thin book with black cloth.
-  That test misses a gap between the halves, as wide as a sheet is thick: see REVIEWS.md.
+- A spread runs through the gutter in order, in the finished pixels.
 - In the finished pixels, a `facing` mark is as far from the gutter on both sides of a sheet, and
   its words read from left to right, at rest and in a single turn.
 - Every roman number is spelled properly.

@@ -37,8 +37,7 @@ pub fn Leaf.new(pose: Pose, stock: Stock, spine: Spine, leaf: Int) -> Leaf {
   direction = if pose.is_forward { 1.0 } else { -1.0 }
   lead = direction * flexibility(pose, stock, spine) * turned * (1.0 - turned)
   sweep = spine.left_rest - spine.right_rest
-  seat = (F64(pose.binding.sheets() - leaf) + 0.5) * stock.thickness
-  root = spine.root(seat, spine.right_rest + (turned - lead) * sweep)
+  root = spine.sheet_root(spine.right_rest + (turned - lead) * sweep)
 
   // From the root, a point at an angle a about the apex is seen raised by about curl * a / 2.
   traveled = if pose.is_forward { turned } else { 1.0 - turned }

@@ -12,9 +12,12 @@ fn exposed(pose: Pose, stock: Stock) -> List<Leaf> {
 
 fn expect_unstretched(now: Instant, x: u8, y: u8) {
   stock = now.stock()
-  (out, up) = (stock.width * F64(x) / 255.0, stock.height * F64(y) / 255.0)
+  up = stock.height * F64(y) / 255.0
   step = 1e-6
   for leaf in exposed(now.pose(), stock) {
+    // A sheet that's leaving a cover bends too tightly for this step, so it's measured past that.
+    crease = if leaf.root.radius.abs() < 0.005 { leaf.root.length() } else { 0.0 }
+    out = max(stock.width * F64(x) / 255.0, crease)
     here = leaf.at(out, up)
     across = (leaf.at(out + step, up).position - here.position).scale(1.0 / step)
     along = (leaf.at(out, up + step).position - here.position).scale(1.0 / step)
@@ -44,11 +47,12 @@ test "paper doesn't stretch in the thickest book" {
 }
 
 // Cuts the leaf with the plane at y. The cut stops where it would leave the paper. The more sheets
-// there are, the closer they run, and the more steps it takes to tell two curves apart.
-fn cut(leaf: Leaf, stock: Stock, sheets: Size, y: F64) -> List<Segment> {
+// there are, the closer they run, and the more steps it takes to tell two curves apart. They touch
+// at the seam, so all of them take the same steps.
+fn cut(leaf: Leaf, stock: Stock, pose: Pose, y: F64) -> List<Segment> {
   var points = List<Vec2>(), up = y
-  arc = min(leaf.root.length(), stock.width)
-  steps = max(30, 2 * sheets.isqrt())
+  arc = min(Spine(pose, stock).longest_root(), stock.width)
+  steps = max(30, 2 * pose.binding.sheets().isqrt())
   for step in 0..=2 * steps {
     share = F64(step) / F64(steps)
     out = if step <= steps { arc * share } else { arc + (stock.width - arc) * (share - 1.0) }
@@ -62,7 +66,7 @@ fn cut(leaf: Leaf, stock: Stock, sheets: Size, y: F64) -> List<Segment> {
 
 fn has_crossing(pose: Pose, stock: Stock, share_of_height: F64) -> Bool {
   y = stock.height * share_of_height
-  cuts = exposed(pose, stock).map(leaf => cut(leaf, stock, pose.binding.sheets(), y))
+  cuts = exposed(pose, stock).map(leaf => cut(leaf, stock, pose, y))
   for i in 1..cuts.size {
     if cross_each_other(cuts[i - 1], cuts[i]) { return true }
   }

@@ -82,6 +82,11 @@ test "no cloth or bare paper shows in the gutter, at rest, in a turn or in a rif
 }
 
 test "none shows beside a cover as the first or the last sheet turns, or at a book's very middle" {
-  (sheets, from, goal) = each((1, 1, 2), (2, 2, 1), (2, 2, 3), (6, 1, 7), (6, 7, 1))
-  expect_blue_gutter(sheets, 5.0, from, goal, each(0, 20, 40, 50, 60, 80, 100))
+  (sheets, from, goal) = each((1, 1, 2), (2, 2, 1), (2, 2, 3), (3, 3, 4), (6, 1, 7), (6, 7, 1))
+  expect_blue_gutter(sheets, 5.0, from, goal, each(0, 20, 40, 50, 60, 74, 100))
+}
+
+test "the end of a steep cover doesn't come through the few sheets that lie on it" {
+  opening = each(2, 3, 4, 5, 6, 76, 77, 78, 79, 80)
+  expect_blue_gutter(80, 0.5, opening, opening + 1, 0)
 }

@@ -10,17 +10,16 @@ import ./spine { Root, Spine, Vec2, forward, overhang, upward }
 // The thickness of a cover. The table lies this far below 0.
 pub const board = 2.5
 
-// A cover's artwork stands this far off its cloth, so that the cloth can't show through.
+// A cover's artwork, and the seam, stand this far off the cloth, so that it can't show through.
 const glue = 0.02
 
 const cone_columns = 32
 const cone_rows = 16
-const max_sheets_for_whole_facet = 256
 const stack_layers = 4
 const spiral_layers = 16
 const joint_facets = 6
 
-pub type Finish = print(leaf: Int) | edges | cloth
+pub type Finish = print(leaf: Int) | lining(cover: Int) | edges | cloth
 
 // On print, `place` is measured along the paper from the spine, and up from the foot. On edges, its
 // x counts the sheets from the back of the book.
@@ -59,12 +58,17 @@ pub fn build(pose: Pose, stock: Stock) -> List<Triangle> {
   top_left = min(pose.left - 1, sheets)
   top_right = max(pose.left + pose.air.size, 1)
   for sheet in max(top_left, 1)..=min(top_right, sheets) { builder.add_sheet(sheet) }
+  spine = builder.spine
   if top_left >= 1 {
-    builder.add_stack(F64(sheets), F64(sheets - top_left) + 0.5, builder.spine.left_rest)
+    builder.add_stack(spine.thickness, spine.left_rest)
+  } else {
+    builder.add_lining(0, spine.thickness)
   }
 
   if top_right <= sheets {
-    builder.add_stack(0.0, F64(sheets - top_right) + 0.5, builder.spine.right_rest)
+    builder.add_stack(0.0, spine.right_rest)
+  } else {
+    builder.add_lining(sheets + 1, 0.0)
   }
 
   builder.triangles
@@ -91,44 +95,29 @@ fn Builder.add_grid(
   }
 }
 
-// The distances from the spine at which a sheet is divided. A thicker book needs more of them on
-// the root, or a facet would cut through the sheet below.
-fn Builder.stations(self, root: Root, beyond_root: Int) -> List<F64> {
-  on_root = 8 + @pose.binding.sheets().isqrt()
-  arc = min(root.length(), @stock.width)
-  List.filled_by(on_root, i => arc * F64(i) / F64(on_root))
-    + List.filled_by(beyond_root + 1, i => arc + (@stock.width - arc) * F64(i) / F64(beyond_root))
+// The distances from the spine at which paper is divided: finely as far as `arc`, and then into
+// `beyond` more columns.
+fn Builder.stations(self, arc: F64, beyond: Int) -> List<F64> {
+  on_arc = 8 + @pose.binding.sheets().isqrt()
+  end = min(arc, @stock.width)
+  List.filled_by(on_arc, i => end * F64(i) / F64(on_arc))
+    + List.filled_by(beyond + 1, i => end + (@stock.width - end) * F64(i) / F64(beyond))
 }
 
-// An upright sheet leaves its root a hair from its neighbor. In a long book that one curves away so
-// slowly that the cone's first facet would cut through it, so that facet is halved a few times.
-fn Builder.curled_stations(self, root: Root) -> List<F64> {
-  var stations = @stations(root, cone_columns), sheets = @pose.binding.sheets()
-  first = stations.size - cone_columns
-  while sheets > max_sheets_for_whole_facet {
-    stations.insert(first, (stations[first - 1] + stations[first]) / 2.0)
-    sheets /= 4
-  }
-
-  stations
-}
-
+// The sheets leave the seam a hair apart. They're all divided alike there, or a facet of one would
+// cut through the next.
 fn Builder.add_sheet(edit self, sheet: Int) {
   leaf = @leaf(sheet)
-  if leaf.is_curled() {
-    @add_print(sheet, leaf, @curled_stations(leaf.root), cone_rows, 0.0)
-  } else {
-    @add_print(sheet, leaf, @stations(leaf.root, 1), 1, 0.0)
-  }
+  (columns, rows) = if leaf.is_curled() { (cone_columns, cone_rows) } else { (1, 1) }
+  @add_print(sheet, leaf, @stations(@spine.longest_root(), columns), rows, vec2(0.0, 0.0))
 }
 
-// `lift` moves the surface toward the recto.
-fn Builder.add_print(edit self, number: Int, leaf: Leaf, stations: [F64], rows: Int, lift: F64) {
+fn Builder.add_print(edit self, number: Int, leaf: Leaf, stations: [F64], rows: Int, shift: Vec2) {
   height = @stock.height
   @add_grid(:print(number), stations.size - 1, rows, (column, row) => {
     place = vec2(stations[column], height * F64(row) / F64(rows))
     spot = leaf.at(place.x, place.y)
-    Corner { position: spot.position + spot.normal.scale(lift), normal: spot.normal, place }
+    Corner { position: spot.position + in_space(shift, 0.0), normal: spot.normal, place }
   })
 }
 
@@ -145,14 +134,17 @@ fn layer_shares(depth: F64, width: F64, wrap_angle: F64) -> List<F64> {
   (even + spiral.filter(share => share < 1.0)).sorted_by(share => share)
 }
 
-// Adds the cut edges of a stack, whose bottom and top are counted in sheets from the back.
-fn Builder.add_stack(edit self, bottom: F64, top: F64, heading: F64) {
-  depth = (top - bottom).abs() * @stock.thickness
-  shares = layer_shares(depth, @stock.width, (heading - @spine.tilt).abs())
-  levels = shares.map(share => bottom + (top - bottom) * share)
+// Adds the cut edges of a stack, from the seat of its cover up to the seam.
+fn Builder.add_stack(edit self, bottom: F64, heading: F64) {
+  rise = @spine.seam - bottom
+  shares = layer_shares(rise.abs(), @stock.width, (heading - @spine.tilt).abs())
+  levels = shares.map(share => (bottom + rise * share) / @stock.thickness)
   rows = levels.size - 1
-  roots = levels.map(level => @spine.root(level * @stock.thickness, heading))
-  layers = roots.map(root => @stations(root, 1).map(out => root.point_at(out)))
+  layers = shares.map(share => {
+    root = @spine.root(bottom + rise * share, heading)
+    @stations(@spine.longest_root() * share, 1).map(out => root.point_at(out))
+  })
+
   last = layers[0].size - 1
   height = @stock.height
   for (y, facing) in [(0.0, -1.0), (height, 1.0)] {
@@ -171,29 +163,54 @@ fn Builder.add_stack(edit self, bottom: F64, top: F64, heading: F64) {
   })
 }
 
+// A cover with no sheets on it has no stack to reach the seam, which moves off as a sheet comes to
+// it. So the inner edge of its artwork lines the spine that far.
+fn Builder.add_lining(edit self, cover: Int, seat: F64) {
+  if seat == @spine.seam { return }
+  ends = [seat, @spine.seam].map(end => @spine.point_at(end))
+  (normal, height) = (in_space(forward(@spine.tilt), 0.0), @stock.height)
+  @add_grid(:lining(cover), 1, 1, (column, row) => Corner {
+    position: in_space(ends[1 - column], height * F64(row)),
+    normal,
+    place: vec2(glue * F64(column), height * F64(row)),
+  })
+}
+
 // Adds the two covers, and the cloth back that joins them.
 fn Builder.add_case(edit self) {
   front = @add_cover(0, 1.0)
   back = @add_cover(@pose.binding.leaves() - 1, -1.0)
   outward = @spine.tilt + pi
-  outline = [@spine.left_hinge]
+  sunk = forward(outward).scale(glue)
+  outline = [@spine.left_hinge + sunk]
     + joint(@spine.left_hinge, front + pi / 2.0, outward)
     + joint(@spine.right_hinge, outward, back + 1.5 * pi)
-    + [@spine.right_hinge]
-  @add_cloth(outline, @spine.left_hinge.mix(@spine.right_hinge, 0.5))
+    + [@spine.right_hinge + sunk]
+  @add_cloth(outline, @spine.left_hinge.mix(@spine.right_hinge, 0.5) + sunk)
 }
 
 // `outside` is 1 if the recto is the outside, and otherwise -1. Returns the cover's heading.
 fn Builder.add_cover(edit self, number: Int, outside: F64) -> F64 {
   leaf = @leaf(number)
+
+  // A board that slopes down from its hinge is beveled, or its end would come through the spine.
+  // Its outside, which then faces the table, moves along by as much.
+  bevel = max((leaf.root.end - @spine.tilt).abs() - pi, 0.0).tan()
+  outward = upward(leaf.root.end).scale(outside)
+  through = outward + forward(leaf.root.end).scale(bevel)
   for depth in [0.0, board] {
-    @add_print(number, leaf, [0.0, @stock.width], 1, outside * depth)
+    @add_print(number, leaf, [0.0, @stock.width], 1, through.scale(depth))
   }
 
-  (hinge, tip) = (leaf.root.point_at(0.0), leaf.root.point_at(@stock.width + overhang))
-  outward = upward(leaf.root.end).scale(outside)
-  (inner, outer) = (outward.scale(glue), outward.scale(board - glue))
-  @add_cloth([hinge + inner, tip + inner, tip + outer, hinge + outer], hinge + inner)
+  tip = @stock.width + overhang
+  outline = [
+    (2.0 * glue * bevel, glue),
+    (tip, glue),
+    (tip, board - glue),
+    (board * bevel, board - glue),
+  ].map(((out, depth)) => leaf.root.point_at(out) + outward.scale(depth))
+
+  @add_cloth(outline, outline[0])
   leaf.root.end
 }
 

@@ -1,6 +1,7 @@
 import ./binding { Binding }
 import ./helpers { Instant, Segment, cross_each_other }
 import ./motion { Move }
+import ./spine { progress }
 
 fn printed_leaves(triangles: [Triangle]) -> List<Int> {
   var leaves = List<Int>()
@@ -45,6 +46,11 @@ fn page_corners(pose: Pose, stock: Stock, number: Int) -> List<Vec3> {
   [0.0, stock.width].flat_map(out => [0.0, stock.height].map(up => leaf.at(out, up).position))
 }
 
+// A sheet in the air counts for as much of its turn as it has made.
+fn sheets_turned(pose: Pose) -> F64 {
+  List.filled_by(pose.binding.sheets(), i => progress(pose, i + 1)).sum()
+}
+
 test "the covers, the top sheets and the sheets in the air are drawn, each as itself" (
   now: Instant,
 ) {
@@ -61,10 +67,10 @@ test "the covers, the top sheets and the sheets in the air are drawn, each as it
     for corner in print_corners(triangles, sheet) {
       expect (corner.position - leaf.at(corner.place.x, corner.place.y).position).length() < 1e-6
 
-      // It's sewn in behind all the sheets that come before it.
+      // It's sewn in behind the paper on the left, and before the paper on the right.
       if corner.place.x == 0.0 {
         from_front = (corner.position.xz() - spine.left_hinge).length() / stock.thickness
-        expect from_front.is_near(F64(sheet) - 0.5, 1e-3)
+        expect from_front.is_near(sheets_turned(pose), 1e-3)
       }
     }
   }
@@ -76,23 +82,25 @@ fn section(triangles: [Triangle], y: F64) -> F64 {
   level.sum(triangle => triangle.normal().y).abs() / 2.0
 }
 
-// A sheet is drawn along the middle of its thickness, so a stack ends half a sheet short.
+// The two stacks share the thickness of the sheets in the air.
 fn expect_full_stacks(pose: Pose, stock: Stock) {
   sheets = pose.binding.sheets()
   on_left = (pose.left - 1).clamp(0, sheets)
   on_right = (pose.right - 1).clamp(0, sheets)
   edges = build(pose, stock).filter(triangle => triangle.finish is :edges)
-  left = edges.filter(triangle => triangle.corners[0].place.x > F64(on_right))
-  right = edges.filter(triangle => triangle.corners[0].place.x <= F64(on_right))
-  for (stack, count, cover, top) in [
-    (left, on_left, 0, on_left),
-    (right, on_right, sheets + 1, sheets + 1 - on_right),
+  turned = sheets_turned(pose)
+  unturned = F64(sheets) - turned
+  left = edges.filter(triangle => triangle.corners[0].place.x > unturned)
+  right = edges.filter(triangle => triangle.corners[0].place.x <= unturned)
+  for (stack, count, depth, cover, top) in [
+    (left, on_left, turned, 0, on_left),
+    (right, on_right, unturned, sheets + 1, sheets + 1 - on_right),
   ] {
     expect stack.is_empty() == (count == 0)
     if count == 0 { continue }
 
     // Flat facets cut a little off a round root. The corners below are exact.
-    paper = (F64(count) - 0.5) * stock.thickness * stock.width
+    paper = depth * stock.thickness * stock.width
     for y in [0.0, stock.height] { expect (section(stack, y) / paper).is_near(1.0, 0.03) }
 
     // The fore edge reaches from the one to the other, and from the foot to the head.
@@ -191,11 +199,15 @@ test "a cover is a flat board 2.5 mm thick, which stands out 3 mm beyond the pag
     outward = across.cross(vec3(0.0, outside, 0.0))
     expect across.length().is_near(1.0, 1e-9)
 
-    // Each face is one rectangle, which carries all of its artwork.
+    // Each face is one rectangle, which carries all of its artwork. An outside that faces the table
+    // is moved along just far enough to clear the spine.
+    into_book = in_space(forward(Spine(pose, stock).tilt), 0.0)
+    pokes = outward.dot(into_book)
+    slide = if pokes > 1e-9 and outward.z < 0.0 { pokes / -across.dot(into_book) } else { 0.0 }
     printed = print_corners(triangles, cover)
     for depth in [0.0, 2.5] {
       face = printed.filter(corner => {
-        flat = hinge + across.scale(corner.place.x) + vec3(0.0, corner.place.y, 0.0)
+        flat = hinge + across.scale(corner.place.x + depth * slide) + vec3(0.0, corner.place.y, 0.0)
         (corner.position - flat - outward.scale(depth)).length() < 1e-6
       })
 
@@ -211,13 +223,13 @@ test "a cover is a flat board 2.5 mm thick, which stands out 3 mm beyond the pag
   }
 }
 
-test "the cloth back covers the spine" (now: Instant) {
+test "the cloth back covers the spine, just behind the seam" (now: Instant) {
   (pose, stock) = (now.pose(), now.stock())
   spine = Spine(pose, stock)
   cloth = build(pose, stock).filter(triangle => triangle.finish is :cloth)
   middle = spine.left_hinge.mix(spine.right_hinge, 0.5)
   outward = forward(spine.tilt + pi)
-  needle = Segment { start: middle - outward.scale(0.001), end: middle + outward.scale(0.001) }
+  needle = Segment { start: middle + outward.scale(0.019), end: middle + outward.scale(0.021) }
   expect cross_each_other([needle], cut(cloth, 0.3 * stock.height))
 }
 

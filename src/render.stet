@@ -71,7 +71,9 @@ fn artwork_in_sight(
 ) -> Map<Face, Frozen<Artwork>> {
   var faces = Set<Face>()
   for index, triangle in triangles {
-    if triangle.finish is :print(leaf) { faces.add(book.binding.face(leaf, sides[index])) }
+    if triangle.finish is :print(leaf) | :lining(leaf) {
+      faces.add(book.binding.face(leaf, sides[index]))
+    }
   }
 
   Map.of_pairs(parallel.map(faces.keys(), face => (face, book.artwork(face))))

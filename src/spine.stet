@@ -5,6 +5,9 @@
 // stack to the other. Each sheet leaves it squarely and wraps around the sheets below, so the
 // gutter and the slope of the fore edges come out by themselves.
 //
+// The two stacks meet at the seam. Every sheet that's in sight starts there, whether it's the top
+// of a stack or in the air, so that nothing can show between two pages.
+//
 // A heading is an angle in this view: 0 points to the right, and pi to the left.
 import math { pi }
 import vectors { vec2 }
@@ -16,9 +19,13 @@ pub type Vec2 = vectors.Vec2<F64>
 // How far the covers stand out beyond the pages.
 pub const overhang = 3.0
 
+// How much a sheet's root widens, as a share of its radius, for each radian that it lifts.
+const loosening = 0.05
+
 // A hinge is at height 0 when its cover lies on the table.
 pub data Spine {
   thickness: F64,
+  seam: F64,  // Its distance from the back cover's hinge. It moves along as the sheets turn.
   tilt: F64,  // The heading with which every sheet leaves the spine.
   left_hinge: Vec2,
   right_hinge: Vec2,
@@ -40,6 +47,7 @@ pub fn Spine.new(pose: Pose, stock: Stock) -> Spine {
   left_hinge = right_hinge + across
   Spine {
     thickness,
+    seam: (F64(sheets) - on_left) * stock.thickness,
     tilt,
     left_hinge,
     right_hinge,
@@ -61,17 +69,30 @@ pub fn forward(heading: F64) -> Vec2 { vec2(heading.cos(), heading.sin()) }
 // The way that a recto faces.
 pub fn upward(heading: F64) -> Vec2 { forward(heading).perpendicular() }
 
-// The part of a sheet that wraps around a stack. It's an arc about that stack's hinge, whose radius
-// is negative on the left.
-pub data Root { hinge: Vec2, radius: F64, start: F64, end: F64 }
+// The part of a sheet that wraps around a stack. It's an arc from a point of the spine, whose
+// radius is negative on the left.
+pub data Root { origin: Vec2, radius: F64, start: F64, end: F64 }
 
 // `seat` is the distance along the spine from the back cover's hinge.
+pub fn Spine.point_at(self, seat: F64) -> Vec2 { @right_hinge + upward(@tilt).scale(seat) }
+
+// This arc is centered on the hinge of the stack that it bends toward.
 pub fn Spine.root(self, seat: F64, heading: F64) -> Root {
-  if heading < @tilt {
-    Root { hinge: @right_hinge, radius: seat, start: @tilt, end: heading }
-  } else {
-    Root { hinge: @left_hinge, radius: seat - @thickness, start: @tilt, end: heading }
-  }
+  radius = if heading < @tilt { seat } else { seat - @thickness }
+  Root { origin: @point_at(seat), radius, start: @tilt, end: heading }
+}
+
+// The root of a sheet that's in sight. It widens as the sheet lifts, or it would lie in the very
+// surface of the sheet below.
+pub fn Spine.sheet_root(self, heading: F64) -> Root {
+  root = @root(@seam, heading)
+  lifted = if heading < @tilt { heading - @right_rest } else { @left_rest - heading }
+  Root { ..root, radius: root.radius * (1.0 + loosening * lifted) }
+}
+
+// No sheet's root is longer than those that lie on the stacks.
+pub fn Spine.longest_root(self) -> F64 {
+  max(@root(@seam, @left_rest).length(), @root(@seam, @right_rest).length())
 }
 
 pub fn Root.length(self) -> F64 { @radius * (@start - @end) }
@@ -84,5 +105,5 @@ pub fn Root.heading_at(self, distance: F64) -> F64 {
 pub fn Root.point_at(self, distance: F64) -> Vec2 {
   heading = @heading_at(distance)
   beyond = max(distance - @length(), 0.0)
-  @hinge + upward(heading).scale(@radius) + forward(heading).scale(beyond)
+  @origin + (upward(heading) - upward(@start)).scale(@radius) + forward(heading).scale(beyond)
 }

@@ -28,7 +28,7 @@ pub fn color(book: Book, artwork: Map<Face, Frozen<Artwork>>, hit: Hit) -> Rgb {
       shade = 0.84 + streaks(hit.place.x, hit.pixel.blur / book.stock.thickness)
       book.paper.map(level => level * F32(shade))
     }
-    :print(leaf) => {
+    :print(leaf) | :lining(leaf) => {
       face = book.binding.face(leaf, hit.side)
       printed = artwork[face].color_at(artwork_point(hit.place, hit.side, book.stock), hit.pixel)
       if book.binding.is_cover(leaf) { return printed }
