@@ -665,3 +665,16 @@ test "a rule doesn't flash as its page turns" {
   expect weights.size > 45
   for i in 1..weights.size { expect weights[i].is_near(weights[i - 1], 0.1) }
 }
+
+// The red levels in a patch of page 3, where blank paper has 246.
+fn patch(drawing: Str) -> List<Int> {
+  book = book_file.parse("pages 4\npause 2 1\ndraw 3\n{drawing}")
+  pixels = ppm(book, Pose.flat(book.binding, 2), 800, 600).last_items(3 * 800 * 600)
+  List.filled_by(30 * 25, i => Int(pixels[3 * (800 * (370 + i / 30) + 540 + i % 30)]))
+}
+
+fn mean(levels: [Int]) -> F64 { F64(levels.sum()) / F64(levels.size) }
+
+test "black strips of half a millimeter hide the paper" {
+  expect patch(repeated(420, i => "rect #000000 0 {0.5 * i} 148 0.5")).all(red => red <= 40)
+}
