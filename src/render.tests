@@ -678,3 +678,14 @@ fn mean(levels: [Int]) -> F64 { F64(levels.sum()) / F64(levels.size) }
 test "black strips of half a millimeter hide the paper" {
   expect patch(repeated(420, i => "rect #000000 0 {0.5 * i} 148 0.5")).all(red => red <= 40)
 }
+
+test "close ruling in one line has its true tone, and looks as it does in many" {
+  turns = List.filled_by(400, i => {
+    y = 50.0 + 0.25 * F64(i)
+    if i % 2 == 0 { "0 {y} 148 {y}" } else { "148 {y} 0 {y}" }
+  })
+
+  in_one = mean(patch("line #000000 0.1 {turns.join(" ")}"))
+  in_many = mean(patch(turns.map(turn => "line #000000 0.1 {turn}").join("\n")))
+  expect 180.0 <= in_one <= 210.0 and in_one.is_near(in_many, 1.0)
+}
