@@ -689,3 +689,12 @@ test "close ruling in one line has its true tone, and looks as it does in many" 
   in_many = mean(patch(turns.map(turn => "line #000000 0.1 {turn}").join("\n")))
   expect 180.0 <= in_one <= 210.0 and in_one.is_near(in_many, 1.0)
 }
+
+test "small dots have their true tone, with no strong moire" {
+  dots = repeated(40, y => {
+    repeated(40, x => "disc #000000 {70.25 + 0.5 * x} {100.25 + 0.5 * y} 0.1")
+  })
+
+  levels = patch(dots)
+  expect 228.0 <= mean(levels) <= 235.0 and levels.all(red => 224 <= red <= 239)
+}
