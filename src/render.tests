@@ -1,4 +1,5 @@
 // These tests look only at the finished pixels.
+import math { pi }
 import ./binding { Binding }
 import ./book { Stock }
 import ./book_file
@@ -697,4 +698,97 @@ test "small dots have their true tone, with no strong moire" {
 
   levels = patch(dots)
   expect 228.0 <= mean(levels) <= 235.0 and levels.all(red => 224 <= red <= 239)
+}
+
+// Ways to ink a share of a square that's 60 mm each way.
+type Tint = rects | lines | one_line | slanted | discs | squares | pen_dots | rings
+
+// The pattern repeats `count` times each way, and `share` is no more than a half.
+fn Tint.shapes(self, count: Size, share: F64) -> Text {
+  pitch = 60.0 / F64(count)
+  (pen, side, radius) = (pitch * share, pitch * share.sqrt(), pitch * (share / pi).sqrt())
+  middles = List.filled_by(count, i => 60.0 + pitch * (F64(i) + 0.5))
+  (low, high) = (60.0 + pen / 2.0, 120.0 - pen / 2.0)
+  shapes = middles.flat_map(x => match self {
+    :rects => ["rect #c0c0c0 60 {x - pen / 2.0} 60 {pen}"]
+    :lines => ["line #c0c0c0 {pen} {x} {low} {x} {high}"]
+    :one_line => ["{x} {low} {x} {high} {x} {low}"]
+    :slanted => [
+      "line #c0c0c0 {pen / F64(2).sqrt()} 60 {x} {x} 60",
+      "line #c0c0c0 {pen / F64(2).sqrt()} 120 {x} {x} 120",
+    ]
+    :discs => middles.map(y => "disc #c0c0c0 {x} {y} {radius}")
+    :squares => middles.map(y => "rect #c0c0c0 {x - side / 2.0} {y - side / 2.0} {side} {side}")
+    :pen_dots => middles.map(y => "line #c0c0c0 {2.0 * radius} {x} {y} {x} {y}")
+    :rings => middles.map(y => "ring #c0c0c0 {radius * 0.625} {x} {y} {radius * 0.8}")
+  })
+
+  if self is :one_line { "line #c0c0c0 {pen} {shapes.join(" ")}" } else { shapes.join("\n") }
+}
+
+fn Canvas.light(self, shapes: Str) -> List<F64> { reds(@book(shapes), @pose) }
+
+// A pixel is about 3 mm here, so the pitch runs from a third of a pixel to more than one.
+test "a tint has the share of a solid's ink that it covers, at rest or in the air" (
+  tint: Tint,
+  time: u16,
+  count: u8,
+  percent: Percent,
+) {
+  canvas = Canvas(3, Int(time) * 137 % 1100)
+  share = 0.05 + 0.45 * F64(percent) / 100.0
+  blank = canvas.light("").sum()
+  solid = canvas.light("rect #c0c0c0 60 60 60 60").sum() - blank
+  tinted = canvas.light(tint.shapes(15 + Int(count) % 46, share)).sum() - blank
+  expect (tinted - share * solid).abs() <= 0.25 * share * solid
+}
+
+// The two may be rounded to neighboring levels.
+fn Canvas.expect_alike(self, shapes: Str, others: Str) {
+  (first, second) =
+    (ppm(@book(shapes), @pose, width, height), ppm(@book(others), @pose, width, height))
+  for i, level in first { expect (Int(level) - Int(second[i])).abs() <= 1 }
+}
+
+test "a rectangle looks the same however finely it's cut up" (time: u16, columns: u8, rows: u8) {
+  (across, down) = (Int(columns) + 1, Int(rows) % (2000 / (Int(columns) + 1)) + 1)
+  (wide, high) = (30.0 / F64(across), 40.0 / F64(down))
+  pieces = repeated(down, y => {
+    repeated(across, x => "rect #c0c0c0 {70.0 + wide * x} {80.0 + high * y} {wide} {high}")
+  })
+
+  Canvas(3, Int(time) * 137 % 1100).expect_alike("rect #c0c0c0 70 80 30 40", pieces)
+}
+
+test "a line looks the same in pieces, and no darker if it retraces itself" (
+  time: u16,
+  pen: u8,
+  more: List<(u8, u8)>,
+) {
+  canvas = Canvas(3, Int(time) * 137 % 1100)
+  points = ["60 90", "90 91"] + more.map(((x, y)) => "{60.0 + F64(x) / 8.0} {90.0 + F64(y) / 8.0}")
+  line = "line #c0c0c0 {0.1 + F64(pen) / 50.0}"
+  whole = "{line} {points.join(" ")}"
+  pieces = List.filled_by(points.size - 1, i => "{line} {points[i]} {points[i + 1]}")
+  canvas.expect_alike(whole, pieces.join("\n"))
+  canvas.expect_alike(whole, "{whole} {points.reversed().join(" ")}")
+  canvas.expect_alike(whole, "{whole}\n{whole}")
+}
+
+// The rule is measured against a band of one pixel around it, which leaves out the light and the
+// slant of the page. The finest is a hundredth of a pixel.
+test "a fine rule keeps its share of ink all through a turn" {
+  (pen, is_upright) = (each(0.03, 0.3), each(false, true))
+  var frames_in_sight = 0
+  for ms in 0..1100 by 50 {
+    canvas = Canvas(3, ms)
+    middle = vec2(90.0, 105.0)
+    (_, rule) = canvas.rule_inks(middle, is_upright, pen, 100.0)
+    (band, _) = canvas.rule_inks(middle, is_upright, 3.0, 100.0)
+    if band < 1.0 { continue }
+    expect (rule / band * 3.0 / pen).is_near(1.0, 0.25)
+    frames_in_sight += 1
+  }
+
+  expect frames_in_sight >= 18
 }
