@@ -42,4 +42,16 @@ compare rosette "$line" "$line" 10
 points 10000 'r = 45 + 20 * cos(41 * a); x = 74 + r * cos(a); y = 105 + r * sin(a)' > points
 compare star "$polygon" "$polygon 74 105" 50
 
+# Outlines that fill the page, have long edges, cross themselves at random or run far off the page.
+points 20000 'x = 74 + 11 * a * cos(60 * a); y = 105 + 11 * a * sin(60 * a)' > points
+compare spiral "$line" "$line" 10
+points 1600 'x = int((i + 1) / 2) % 2 * 148; y = 5 + int(i / 2) / 4' > points
+compare hatching 'line #000000 0.1' 'line #000000 0.1' 2
+points 5000 'x = 74 + 60 * sin(7 * a) + 4 * rand(); y = 105 + 90 * sin(9 * a) + 4 * rand()' > points
+compare scribble "$line" "$line" 10
+points 4000 'r = 60 + i % 2 * 10; x = 74 + r * cos(a); y = 105 + r * sin(a)' > points
+compare gear "$polygon" "$polygon 74 105" 20
+points 10000 'r = 300 + 20 * cos(300 * a); x = 374 + r * cos(a); y = 105 + r * sin(a)' > points
+compare coast "$polygon" "$polygon 374 105" 50
+
 exit "$status"
