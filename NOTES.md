@@ -24,6 +24,10 @@
     cover's hinge.
 12. Everything in a `facing` drawing lies as far from the gutter on a left page as on a right one,
     at rest or in the air. A `text` does so by its middle, and still reads from left to right.
+13. Fine ruling, strips and dots have the tone of their ink, however I divide them into shapes. Black
+    ones take away the share of the paper's light that they cover, within a quarter of that share,
+    at rest or in the air. Rectangles that meet hide the paper, and retraced ink gets no darker.
+14. A fine rule doesn't flash or vanish as its page turns.
 
 ## Other rules
 - A page lies flat when nothing is in the air and nothing moves, even if it rolls into the gutter or
@@ -50,10 +54,7 @@
 - A riffle releases its sheets over about two seconds, but on average at least 30 ms and at most
   170 ms apart. A quick one releases them unevenly.
 - Covers are 2.5 mm thick, and stand out 3 mm beyond the pages. Their artwork is the size of a page.
-- Shapes are cut off at the edge of the page. A polygon, or a rectangle of at least three pixels
-  each way, is drawn half a pixel larger, so that no paper shows between two that meet.
-- A rectangle's pixels are counted in the picture, so it gets finer wherever its page turns edge on.
-  A fine one has a line's round ends, and runs along its longer side.
+- Shapes are cut off at the edge of the page.
 - Where a polygon overlaps itself it's left open, as in the middle of a five-pointed star.
 - A sheet has no thickness in the air. That passes from one stack to the other as the sheet turns.
 - A `render` that fails or is stopped leaves the frames that it saved, and the rest of any earlier

@@ -79,9 +79,9 @@ an even page or the last. It can't overlap another, or bring the roman pages abo
 Each `#` in a `text` becomes the page's number before it's centered, and on an unnumbered page that
 whole `text` is left out. A cover or a spread can't have one.
 
-A `rect` that's a pixel across or less is as faint as a `line` of its width, and one with no width
-or no height draws nothing. Its weight grows gradually up to three pixels each way, and from there
-no paper shows between two that meet. A very thin `polygon` is drawn heavy, at least a pixel wide.
+Detail that's finer than a pixel has the tone of the ink that it would print. No paper shows between
+shapes that meet, ink that's drawn twice is no darker, and a shape with no area draws nothing. Each
+pixel is measured at 256 points, so a lone rule of about a hundredth of a pixel is slightly grainy.
 
 A book is refused if its sheets together are thicker than its pages are wide, to the nearest
 0.001 mm. The covers don't count, and an odd last page takes a whole sheet. So the default paper
@@ -140,9 +140,14 @@ On generated books of up to 100,000 pages, from 10 to 2000 mm each way, and as t
 - Each drawn stack holds the paper of its sheets, from its cover up to its top sheet.
 - Paper doesn't stretch, jump, or pass through another sheet or a stack. Covers don't bend.
 
-On generated rectangles, in the finished pixels of a leaf at any angle:
-- One of up to a pixel has the ink of a line, within a quarter, and one with no width has none.
-- On a cover, those of three pixels or more look like their polygons.
+On generated shapes, in the finished pixels of a leaf at any angle:
+- Ruling and dots of eight kinds have the share of a solid's ink that they cover, within a quarter.
+- A rectangle looks the same when it's cut up, and a line when it's split or retraced.
+- A fine rectangle has the ink of a line, but for the line's round ends. One with no width has none.
+- On a cover, rectangles of three pixels or more look like their polygons.
+
+On generated drawings, against a model that tries every shape at each of a pixel's points:
+- The pixel is the mean of the last ink on each point.
 
 On generated layouts of up to 14 pages, against a model that writes out every face by hand:
 - The flatplan is the model's, and every face has the same shapes and page number. The finished
@@ -162,7 +167,7 @@ On generated folders:
 On examples:
 - In the finished pixels, the right artwork is on each side and is never mirrored: at rest, in a
   single turn, in a riffle and on a moving cover. Words read from left to right.
-- A rectangle's weight changes gradually, and a band of wide ones has no seams.
+- A fine rule keeps its weight all through a turn, and a band of rectangles has no seams.
 - A spread runs through the gutter in order, in the finished pixels.
 - In the finished pixels, a `facing` mark is as far from the gutter on both sides of a sheet, and
   its words read from left to right, at rest and in a single turn.

@@ -2,6 +2,8 @@
 // stays as shapes, so that it's sharp at any size of frame.
 import shading { Rgb }
 import vectors { vec2 }
+import ./footprint { Bounds, Footprint, Mask, Window }
+import ./region { Region, Stroke }
 
 pub type Point = vectors.Vec2<F64>
 pub type Points = List<Point> where it.size >= 2
@@ -15,39 +17,42 @@ pub type Shape =
 
 pub data Mark { shape: Shape, color: Rgb }
 
-// How much of the page one pixel covers. Edges are smoothed over `blur`. A rectangle that's `size`
-// is one pixel across each way, which on a slanting page is far from square.
-pub data Footprint { blur: F64, size: Point }
+data Patch { region: Region, color: Rgb }
 
 const max_grid = 24
 
 type Grid = Int where 1 <= it <= max_grid
 
-// The page is divided into `grid` cells each way, and each lists the marks that come near it.
+// The page is divided into `grid` cells each way, and each lists the patches that come near it.
 pub type Artwork {
   size: Point,
   ground: Rgb,
-  marks: List<Mark>,
+  patches: List<Patch>,
   grid: Grid,
   cells: List<List<Size>>,
 }
 
 // Later marks cover earlier ones.
-pub fn Artwork.new(size: Point, ground: Rgb, take marks: List<Mark>) -> Artwork {
+pub fn Artwork.new(size: Point, ground: Rgb, marks: [Mark]) -> Artwork {
+  patches =
+    marks.flat_map(mark => mark.shape.regions().map(region => Patch { region, color: mark.color }))
+
   // A fine grid on every sparse page of a long book would take gigabytes.
-  grid = min(marks.size / 2 + 1, max_grid)
+  grid = min(patches.size / 2 + 1, max_grid)
   var cells = List.filled(grid * grid, List<Size>())
-  margin = size.scale(1.0 / F64(max_grid))
-  for index, mark in marks {
-    (low, high) = mark.shape.bounds()
-    (left, top) = cell_at(low - margin, size, grid)
-    (right, bottom) = cell_at(high + margin, size, grid)
-    for row in top..=bottom {
-      for column in left..=right { cells[row * grid + column].push(index) }
-    }
+  for index, patch in patches {
+    each_cell(patch.region.bounds(), size, grid, cell => cells[cell].push(index))
   }
 
-  Artwork { size, ground, marks, grid, cells }
+  Artwork { size, ground, patches, grid, cells }
+}
+
+fn each_cell(bounds: Bounds, size: Point, grid: Grid, visit: fn(Int)) {
+  (left, top) = cell_at(bounds.low, size, grid)
+  (right, bottom) = cell_at(bounds.high, size, grid)
+  for row in top..=bottom {
+    for column in left..=right { visit(row * grid + column) }
+  }
 }
 
 fn cell_at(point: Point, size: Point, grid: Grid) -> (Int, Int) {
@@ -55,17 +60,38 @@ fn cell_at(point: Point, size: Point, grid: Grid) -> (Int, Int) {
   (cell.x.to_int_clamped(0, grid - 1), cell.y.to_int_clamped(0, grid - 1))
 }
 
+// The mean color of the page over the pixel that's centered on this point.
 pub fn Artwork.color_at(self, point: Point, pixel: Footprint) -> Rgb {
-  // A mark that's beyond its margin isn't listed, so no blur may reach further.
-  limited = Footprint { ..pixel, blur: min(pixel.blur, min(@size.x, @size.y) / F64(max_grid)) }
-  (column, row) = cell_at(point, @size, @grid)
-  var color = @ground
-  for index in @cells[row * @grid + column] {
-    mark = @marks[index]
-    color = color.mix(mark.color, F32(mark.shape.coverage(point, limited)))
+  window = Window(point, pixel, @size)
+
+  // Most pixels are all of one color. Only the patches above the last that fills one need samples.
+  var base = -1, partial = List<Size>()
+  each_cell(window.bounds, @size, @grid, cell => {
+    for index in @cells[cell] {
+      if index < base { continue }
+      match @patches[index].region.overlap(window.bounds) {
+        :apart => {}
+        :partly => partial.push(index)
+        :wholly => base = index
+      }
+    }
+  })
+
+  below = if base < 0 { @ground } else { @patches[base].color }
+  partial.retain(index => index > base)
+  if partial.is_empty() { return below }
+
+  partial.sort()
+  samples = window.samples()
+  var total = shading.black, bare = Mask.filled(true)
+  for index in reverse partial {
+    before = bare.share()
+    if before == 0.0 { break }
+    bare.remove(@patches[index].region.mask(samples, window.bounds))
+    total += @patches[index].color * (before - bare.share())
   }
 
-  color
+  total + below * bare.share()
 }
 
 pub fn Shape.moved(self, step: Point) -> Shape {
@@ -93,84 +119,18 @@ pub fn Shape.reflected(self, page_width: F64) -> Shape {
   }
 }
 
-fn Shape.bounds(self) -> (Point, Point) {
+// A line is no more than its stretches, since ink that overlaps counts only once.
+fn Shape.regions(self) -> List<Region> {
   match self {
-    :disc(center, radius) => bounds_around([center], radius)
-    :ring(center, radius, width) => bounds_around([center], radius + width / 2.0)
-
-    // A fine one has a line's round ends.
-    :rect(corner, size) => bounds_around([corner, corner + size], min(size.x, size.y) / 2.0)
-    :polygon(corners) => bounds_around(corners, 0.0)
-    :line(points, width) => bounds_around(points, width / 2.0)
-  }
-}
-
-fn bounds_around(points: [Point], margin: F64) -> (Point, Point) {
-  var low = points[0], high = points[0]
-  for point in points { (low, high) = (low.min(point), high.max(point)) }
-  (low - vec2(margin, margin), high + vec2(margin, margin))
-}
-
-fn Shape.coverage(self, point: Point, pixel: Footprint) -> F64 {
-  blur = pixel.blur
-  match self {
-    :disc(center, radius) => band_coverage((point - center).length(), 2.0 * radius, blur)
-    :ring(center, radius, width) => band_coverage((point - center).length() - radius, width, blur)
-    :line(points, width) => band_coverage(distance_to_path(point, points), width, blur)
-    :rect(corner, size) => rect_coverage(point - corner - size.scale(0.5), size, pixel)
-    :polygon(corners) => {
-      closing = distance_to_path(point, [corners[corners.size - 1], corners[0]])
-      distance = min(closing, distance_to_path(point, corners))
-
-      // It fades only outside its edge, or the paper would show where two polygons meet.
-      if encloses(corners, point) { 1.0 } else { max(1.0 - distance / blur, 0.0) }
+    :disc(center, radius) => [:stroke(Stroke { start: center, end: center, outer: radius })]
+    :ring(center, radius, width) => {
+      (inner, outer) = (max(radius - width / 2.0, 0.0), radius + width / 2.0)
+      [:stroke(Stroke { start: center, end: center, inner, outer })]
     }
+    :rect(corner, size) => [:rect(Bounds { low: corner, high: corner + size })]
+    :polygon(corners) => [:polygon(corners)]
+    :line(points, width) => List.filled_by(points.size - 1, i => {
+      Region.stroke(Stroke { start: points[i], end: points[i + 1], outer: width / 2.0 })
+    })
   }
-}
-
-// A rectangle is a solid core, traced by a pen. Up to one pixel across, the pen takes its width out
-// of the core, so that a fine rule is a line. From three pixels, the core is all of the rectangle
-// and the pen is as wide as the blur, so that it fades only outside its edge, as a polygon does.
-fn rect_coverage(from_middle: Point, size: Point, pixel: Footprint) -> F64 {
-  pixels = size.over(pixel.size)
-  thinness = ((3.0 - min(pixels.x, pixels.y)) / 2.0).clamp(0.0, 1.0)
-  from_core = thinness * min(size.x, size.y)
-  pen = from_core + (1.0 - thinness) * pixel.blur
-  core = size - if size.x < size.y { vec2(from_core, 0.0) } else { vec2(0.0, from_core) }
-  outside = (from_middle.abs() - core.scale(0.5)).max(vec2(0.0, 0.0))
-  band_coverage(outside.length(), pen, pixel.blur)
-}
-
-fn edge_coverage(outside_by: F64, blur: F64) -> F64 { (0.5 - outside_by / blur).clamp(0.0, 1.0) }
-
-// Counting both edges makes a line that's thinner than a pixel fade, where one would fatten it.
-fn band_coverage(from_middle: F64, width: F64, blur: F64) -> F64 {
-  edge_coverage(from_middle - width / 2.0, blur) - edge_coverage(from_middle + width / 2.0, blur)
-}
-
-fn distance_to_path(point: Point, path: [Point]) -> F64 {
-  var nearest = F64.infinity()
-  for i in 1..path.size {
-    (along, offset) = (path[i] - path[i - 1], point - path[i - 1])
-    length = along.length_squared()
-    share = if length > 0.0 { (offset.dot(along) / length).clamp(0.0, 1.0) } else { 0.0 }
-    nearest = min(nearest, (offset - along.scale(share)).length_squared())
-  }
-
-  nearest.sqrt()
-}
-
-// This is the even-odd rule.
-fn encloses(corners: Points, point: Point) -> Bool {
-  var is_inside = false, a = corners[corners.size - 1]
-  for b in corners {
-    crosses_row = (a.y > point.y) != (b.y > point.y)
-    if crosses_row and point.x < a.x + (point.y - a.y) / (b.y - a.y) * (b.x - a.x) {
-      is_inside = not is_inside
-    }
-
-    a = b
-  }
-
-  is_inside
 }

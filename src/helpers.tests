@@ -1,9 +1,9 @@
 // Generated books, caught at some moment of a move, and a search for curves that cross.
 import shading { black }
 import vectors { vec2 }
-import ./art { Footprint }
 import ./binding { Binding }
 import ./book { Book, Stiffness, Stock }
+import ./footprint { Footprint }
 import ./layout { Layout }
 import ./motion { Move, Pose }
 import ./numbering { Numbering, Styles }
@@ -78,7 +78,9 @@ pub fn Instant.ms(self) -> Int { Int(@time) * 137 % @move().duration_ms() }
 pub fn Instant.pose(self) -> Pose { @move().pose(@ms()) }
 
 // A pixel on a page that faces the camera.
-pub fn square(side: F64) -> Footprint { Footprint { blur: side, size: vec2(side, side) } }
+pub fn square(side: F64) -> Footprint {
+  Footprint { across: vec2(side, 0.0), down: vec2(0.0, side) }
+}
 
 pub data Segment { start: Vec2, end: Vec2 }
 

@@ -1,4 +1,5 @@
 import ./book_file
+import ./footprint { Footprint }
 import ./helpers { Format, square }
 import ./model
 
@@ -93,9 +94,11 @@ test "the halves of a spread join into the picture that one wide page would have
     (halves.artwork(:page(2)), halves.artwork(:page(3)), whole.artwork(:page(1)))
   for (half, from) in [(left, 0.0), (right, 100.0)] {
     for y in [15.0, 40.0, 70.0, 90.0, 94.0] {
+      // A pixel sees only its own page, so the last at each edge is a small one.
       for column in 0..=100 {
-        seen = half.color_at(vec2(F64(column), y), square(1.0))
-        wanted = wide.color_at(vec2(from + F64(column), y), square(1.0))
+        (at, size) = (F64(column).clamp(0.001, 99.999), if column % 100 == 0 { 0.001 } else { 1.0 })
+        seen = half.color_at(vec2(at, y), square(size))
+        wanted = wide.color_at(vec2(from + at, y), square(size))
         expect (seen.r - wanted.r).abs() + (seen.g - wanted.g).abs() + (seen.b - wanted.b).abs()
           < 1e-5
       }
@@ -163,6 +166,7 @@ test "a facing shape's ink is as far from the gutter on both hands" (
   (x, size) = (wide * (F64(start) - 27.3) / 200.0, wide * F64(reach) / 250.0)
   y = high / 2.0
   pixel = square(wide * F64(Int(blur) + 1) / 5000.0)
+  mirrored = Footprint { ..pixel, across: -pixel.across }
   for shape in [
     "rect #000000 {x} {y - 1.0} {size} 3",
     "disc #000000 {x} {y} {size}",
@@ -175,7 +179,7 @@ test "a facing shape's ink is as far from the gutter on both hands" (
     for up in [0.3 * high, y, y + 0.9] {
       for step in 0..=100 {
         place = vec2(wide * F64(step) / 100.0, up)
-        on_left = left.color_at(model.artwork_point(place, :verso, book.stock), pixel)
+        on_left = left.color_at(model.artwork_point(place, :verso, book.stock), mirrored)
         on_right = right.color_at(model.artwork_point(place, :recto, book.stock), pixel)
         expect (on_left.r - on_right.r).abs() < 1e-5
       }

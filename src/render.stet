@@ -1,13 +1,15 @@
 // Paints one pose as a PPM picture.
+import arrays
 import parallel
 import shading { Rgb }
 import vectors { vec2, vec3 }
-import ./art { Artwork, Footprint }
+import ./art { Artwork }
 import ./binding { Face, Side }
 import ./book { Book }
 import ./camera { Camera }
+import ./footprint { Footprint, pattern_count }
 import ./light
-import ./model { Triangle, board }
+import ./model { Triangle, artwork_point, board }
 import ./motion { Pose }
 import ./raster { Band, Facet }
 import ./shadow { ShadowMap }
@@ -22,6 +24,9 @@ const sample_order = [4, 1, 3, 5, 7, 0, 2, 6, 8]
 
 // A step for measuring, in pixels. A whole one could leave a surface that's seen nearly edge on.
 const nudge = 0.001
+
+// Steps of this size, across and down, give nearby pixels patterns that are far apart.
+const pattern_steps: Vec2 = vec2(0.618034, 0.414214)
 
 // The rows that one core paints at a time.
 const band_rows = 8
@@ -177,21 +182,21 @@ fn Stage.hit(self, pixel: Vec2, index: Int) -> Hit {
   normal = smooth.normalize_or_zero()
   is_seen_from_behind = (triangle.normal().dot(normal) > 0.0) == (@sides[index] is :verso)
 
-  // A pixel covers a long, thin patch of a slanting surface. This is the side of an equal square.
-  blur = @camera.pixel_size_at(depth) / max(normal.dot(ray).abs(), 0.02).sqrt()
-
-  // The patch's size is how fast each coordinate of the page can change, from pixel to pixel. That
-  // has no bound at the fold of a curl, where it would make the largest rectangle count as fine.
   place = @place_at(pixel, triangle)
-  across = (@place_at(pixel + vec2(nudge, 0.0), triangle) - place).scale(1.0 / nudge)
-  down = (@place_at(pixel + vec2(0.0, nudge), triangle) - place).scale(1.0 / nudge)
-  size = vec2(across.x.hypot(down.x), across.y.hypot(down.y)).map(side => min(side, 3.0 * blur))
+  on_artwork = artwork_point(place, @sides[index], @book.stock)
+  [across, down] = arrays.map([vec2(nudge, 0.0), vec2(0.0, nudge)], step => {
+    beside = artwork_point(@place_at(pixel + step, triangle), @sides[index], @book.stock)
+    (beside - on_artwork).scale(1.0 / nudge)
+  })
+
+  pattern = pixel.dot(pattern_steps).floor_mod(1.0) * F64(pattern_count)
   Hit {
     finish: triangle.finish,
     side: @sides[index],
     position: @camera.eye + ray.scale(depth),
     normal: if is_seen_from_behind { -normal } else { normal },
     place,
-    pixel: Footprint { blur, size },
+    blur: @camera.pixel_size_at(depth) / max(normal.dot(ray).abs(), 0.02).sqrt(),
+    pixel: Footprint { across, down, pattern: pattern.to_int_clamped(0, pattern_count - 1) },
   }
 }

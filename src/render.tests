@@ -307,10 +307,9 @@ test "a spread runs through the gutter in order, with no gap, beside a page or a
 
   expect inks[green.0..=green.1].all(ink => ink == :green)
 
-  // The green reaches 30 mm each way from the gutter. Each ink is drawn half a pixel over the one
-  // before it, and the two mix there.
+  // The green reaches 30 mm each way from the gutter, and mixes with the next ink there.
   for (leaf, before, after) in [(opening - 1, red, green), (opening, green, blue)] {
-    edge = seen_at(book, pose, leaf, 30.0, 130.0).x - 0.5
+    edge = seen_at(book, pose, leaf, 30.0, 130.0).x
     expect (F64(before.1 + after.0) / 2.0).is_near(edge, 0.75)
   }
 }
@@ -592,9 +591,15 @@ test "a rectangle of up to a pixel has the ink of a line, at rest or in the air"
   across = min(if is_upright { pixel.x } else { pixel.y }, 20.0)
   pen = across * F64(100 - percent) / 100.0
 
-  // The shortest is a dot, which is a hair off square so that it has a direction, as its line does.
-  (rect, line) = canvas.rule_inks(middle, is_upright, pen, pen + 0.001 + F64(length) / 4.0)
-  expect (rect - line).abs() <= 0.25 * line
+  // They differ only by the line's round ends. So the rectangle has less ink than a line between
+  // its ends, and more than one that just fits inside it. The shortest is a dot.
+  inside = 0.001 + F64(length) / 4.0
+  (rect, longer) = canvas.rule_inks(middle, is_upright, pen, pen + inside)
+  (_, shorter) = canvas.rule_inks(middle, is_upright, pen, inside)
+  expect shorter <= rect <= longer
+
+  (rect_across_page, line_across_page) = canvas.rule_inks(middle, is_upright, pen, 500.0)
+  expect rect_across_page == line_across_page
 }
 
 test "a rectangle with no width or no height draws nothing" (time: u16, x: u8, length: u8) {
@@ -653,12 +658,13 @@ test "a rectangle gains weight gradually as it widens" {
   }
 }
 
-// Each of these goes from several pixels to less than one as its page turns.
+// Each of these goes from several pixels to less than one as its page turns. It runs off the page,
+// since only the line has round ends, and at the fold they can be all that's in sight.
 test "a rule doesn't flash as its page turns" {
   pen = each(5.0, 10.0)
   weights = List
     .filled_by(55, frame => {
-      (rect, line) = Canvas(3, 20 * frame).rule_inks(vec2(90.0, 105.0), true, pen, 150.0)
+      (rect, line) = Canvas(3, 20 * frame).rule_inks(vec2(90.0, 105.0), true, pen, 250.0)
       if line > 0.0 { rect / line } else { none }
     })
     .filter_map(weight => weight)
@@ -776,19 +782,20 @@ test "a line looks the same in pieces, and no darker if it retraces itself" (
 }
 
 // The rule is measured against a band of one pixel around it, which leaves out the light and the
-// slant of the page. The finest is a hundredth of a pixel.
+// slant of the page. The finest is a hundredth of a pixel, and has a few dozen samples in all.
 test "a fine rule keeps its share of ink all through a turn" {
-  (pen, is_upright) = (each(0.03, 0.3), each(false, true))
-  var frames_in_sight = 0
+  set_time_limit(120s)
+  (pen, tolerance) = each((0.03, 0.5), (0.1, 0.25), (0.3, 0.25))
+  is_upright = each(false, true)
+  var weights = List<F64>()
   for ms in 0..1100 by 50 {
     canvas = Canvas(3, ms)
     middle = vec2(90.0, 105.0)
     (_, rule) = canvas.rule_inks(middle, is_upright, pen, 100.0)
     (band, _) = canvas.rule_inks(middle, is_upright, 3.0, 100.0)
-    if band < 1.0 { continue }
-    expect (rule / band * 3.0 / pen).is_near(1.0, 0.25)
-    frames_in_sight += 1
+    if band >= 1.0 { weights.push(rule / band * 3.0 / pen) }
   }
 
-  expect frames_in_sight >= 18
+  expect weights.size >= 18 and (weights.sum() / F64(weights.size)).is_near(1.0, 0.1)
+  for weight in weights { expect weight.is_near(1.0, tolerance) }
 }

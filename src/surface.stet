@@ -1,23 +1,26 @@
 // The color of each material, before any light falls on it.
 import shading { Rgb, noise, srgb }
-import ./art { Artwork, Footprint }
+import ./art { Artwork }
 import ./binding { Face, Side }
 import ./book { Book, Stock }
 import ./curl { Vec3 }
+import ./footprint { Footprint }
 import ./model { Finish, artwork_point }
 import ./spine { Vec2 }
 
 const dark_oak = srgb(0x7a5a3e)
 const light_oak = srgb(0xa5815a)
 
-// What the eye finds at one pixel. `normal` is on the eye's side.
+// What the eye finds at one pixel. `normal` is on the eye's side. A pixel covers a long, thin patch
+// of a slanting surface, and `blur` is the side of an equal square.
 pub data Hit {
   finish: Finish,
   side: Side,
   position: Vec3,
   normal: Vec3,
   place: Vec2,
-  pixel: Footprint,
+  blur: F64,
+  pixel: Footprint,  // This is measured on the artwork.
 }
 
 // `artwork` has every face that's turned toward the eye.
@@ -25,7 +28,7 @@ pub fn color(book: Book, artwork: Map<Face, Frozen<Artwork>>, hit: Hit) -> Rgb {
   match hit.finish {
     :cloth => book.cloth
     :edges => {
-      shade = 0.84 + streaks(hit.place.x, hit.pixel.blur / book.stock.thickness)
+      shade = 0.84 + streaks(hit.place.x, hit.blur / book.stock.thickness)
       book.paper.map(level => level * F32(shade))
     }
     :print(leaf) | :lining(leaf) => {
@@ -40,7 +43,7 @@ pub fn color(book: Book, artwork: Map<Face, Frozen<Artwork>>, hit: Hit) -> Rgb {
 // A sheet has no thickness of its own, so a darker rim sets it off from the sheet behind.
 fn rim_shade(hit: Hit, stock: Stock) -> F64 {
   to_edge = min(stock.width - hit.place.x, min(hit.place.y, stock.height - hit.place.y))
-  1.0 - 0.35 * max(1.0 - to_edge / (1.6 * hit.pixel.blur), 0.0)
+  1.0 - 0.35 * max(1.0 - to_edge / (1.6 * hit.blur), 0.0)
 }
 
 // Sheets lie a little unevenly, singly and in bunches. A streak fades out as it gets too fine for
