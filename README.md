@@ -171,6 +171,7 @@ On examples:
 - A spread runs through the gutter in order, in the finished pixels.
 - In the finished pixels, a `facing` mark is as far from the gutter on both sides of a sheet, and
   its words read from left to right, at rest and in a single turn.
+- A long `line` or `polygon` loses no detail, and takes at most twice as long as its pieces.
 - Every roman number is spelled properly.
 - How paper curls, the pace of a riffle, the shading and the shadows.
 - Reading the book file, reading and handing over the options, the text of `plan`, and the names of

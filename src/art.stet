@@ -2,8 +2,9 @@
 // stays as shapes, so that it's sharp at any size of frame.
 import shading { Rgb }
 import vectors { vec2 }
-import ./footprint { Bounds, Footprint, Mask, Window }
-import ./region { Region, Stroke }
+import ./bounds { Bounds, Tree }
+import ./footprint { Footprint, Mask, Window }
+import ./region { Outline, Region, Stroke }
 
 pub type Point = vectors.Vec2<F64>
 pub type Points = List<Point> where it.size >= 2
@@ -19,45 +20,21 @@ pub data Mark { shape: Shape, color: Rgb }
 
 data Patch { region: Region, color: Rgb }
 
-const max_grid = 24
-
-type Grid = Int where 1 <= it <= max_grid
-
-// The page is divided into `grid` cells each way, and each lists the patches that come near it.
-pub type Artwork {
-  size: Point,
-  ground: Rgb,
-  patches: List<Patch>,
-  grid: Grid,
-  cells: List<List<Size>>,
-}
+// `owners` has the index of the patch for each of the tree's boxes.
+pub type Artwork { size: Point, ground: Rgb, patches: List<Patch>, tree: Tree, owners: List<Size> }
 
 // Later marks cover earlier ones.
 pub fn Artwork.new(size: Point, ground: Rgb, marks: [Mark]) -> Artwork {
   patches =
     marks.flat_map(mark => mark.shape.regions().map(region => Patch { region, color: mark.color }))
-
-  // A fine grid on every sparse page of a long book would take gigabytes.
-  grid = min(patches.size / 2 + 1, max_grid)
-  var cells = List.filled(grid * grid, List<Size>())
+  var boxes = List<(Bounds, Size)>()
   for index, patch in patches {
-    each_cell(patch.region.bounds(), size, grid, cell => cells[cell].push(index))
+    for box in patch.region.boxes() { boxes.push((box, index)) }
   }
 
-  Artwork { size, ground, patches, grid, cells }
-}
-
-fn each_cell(bounds: Bounds, size: Point, grid: Grid, visit: fn(Int)) {
-  (left, top) = cell_at(bounds.low, size, grid)
-  (right, bottom) = cell_at(bounds.high, size, grid)
-  for row in top..=bottom {
-    for column in left..=right { visit(row * grid + column) }
-  }
-}
-
-fn cell_at(point: Point, size: Point, grid: Grid) -> (Int, Int) {
-  cell = point.over(size).scale(F64(grid))
-  (cell.x.to_int_clamped(0, grid - 1), cell.y.to_int_clamped(0, grid - 1))
+  boxes.sort_by_int(((box, _)) => box.z_order(size))
+  tree = Tree(boxes.map(((box, _)) => box))
+  Artwork { size, ground, patches, tree, owners: boxes.map(((_, index)) => index) }
 }
 
 // The mean color of the page over the pixel that's centered on this point.
@@ -66,22 +43,22 @@ pub fn Artwork.color_at(self, point: Point, pixel: Footprint) -> Rgb {
 
   // Most pixels are all of one color. Only the patches above the last that fills one need samples.
   var base = -1, partial = List<Size>()
-  each_cell(window.bounds, @size, @grid, cell => {
-    for index in @cells[cell] {
-      if index < base { continue }
-      match @patches[index].region.overlap(window.bounds) {
-        :apart => {}
-        :partly => partial.push(index)
-        :wholly => base = index
-      }
+  for run in @tree.runs(window.bounds) {
+    if not run.is_near or @owners[run.first] < base { continue }
+    index = @owners[run.first]
+    match @patches[index].region.overlap(window.bounds) {
+      :apart => {}
+      :partly => partial.push(index)
+      :wholly => base = index
     }
-  })
+  }
 
   below = if base < 0 { @ground } else { @patches[base].color }
   partial.retain(index => index > base)
   if partial.is_empty() { return below }
 
   partial.sort()
+  partial.dedup()
   samples = window.samples()
   var total = shading.black, bare = Mask.filled(true)
   for index in reverse partial {
@@ -128,7 +105,7 @@ fn Shape.regions(self) -> List<Region> {
       [:stroke(Stroke { start: center, end: center, inner, outer })]
     }
     :rect(corner, size) => [:rect(Bounds { low: corner, high: corner + size })]
-    :polygon(corners) => [:polygon(corners)]
+    :polygon(corners) => [:polygon(Outline(corners))]
     :line(points, width) => List.filled_by(points.size - 1, i => {
       Region.stroke(Stroke { start: points[i], end: points[i + 1], outer: width / 2.0 })
     })

@@ -126,6 +126,26 @@ test "a pixel is the mean of the last ink on each of its samples" (
   }
 }
 
+// The mean of `has_point` over a pixel's samples.
+fn modeled_ink(shape: Shape, point: Point, pixel: Footprint) -> F32 {
+  Window(point, pixel, page).samples().select((x, y) => has_point(shape, vec2(x, y))).share()
+}
+
+test "a long outline loses no detail, even where it crosses itself" {
+  (laps, is_filled) = (each(1.0, 3.0), each(false, true))
+  points = List.filled_by(1025, i => {
+    angle = 6.28 * F64(i) / 1025.0
+    radius = 35.0 + 20.0 * (41.0 * angle).cos()
+    vec2(50.0, 75.0) + vec2((laps * angle).cos(), (laps * angle).sin()).scale(radius)
+  })
+
+  shape: Shape = if is_filled { :polygon(points) } else { :line(points, 0.3) }
+  artwork = Artwork(page, black, [Mark { shape, color: white }])
+  for point in [points[0], points[300], points[1024], vec2(50.0, 75.0), vec2(20.0, 80.0)] {
+    expect artwork.color_at(point, square(0.7)).r == modeled_ink(shape, point, square(0.7))
+  }
+}
+
 test "ink that runs up to the page's edges has no rim of paper, even in a huge pixel" {
   point = each(vec2(0.0, 0.0), vec2(0.2, 75.0), vec2(100.0, 149.9), vec2(100.001, 3.0))
   size = each(1.0, 999.0)

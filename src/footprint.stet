@@ -3,30 +3,7 @@
 import random
 import vectors { vec2 }
 import ./art { Point }
-
-pub data Bounds { low: Point, high: Point }
-
-pub fn Bounds.around(points: [Point], margin: F64 = 0.0) -> Bounds {
-  var low = points[0], high = points[0]
-  for point in points { (low, high) = (low.min(point), high.max(point)) }
-  Bounds { low: low - vec2(margin, margin), high: high + vec2(margin, margin) }
-}
-
-pub fn Bounds.middle(self) -> Point { (@low + @high).scale(0.5) }
-
-pub fn Bounds.touches(self, other: Bounds) -> Bool {
-  @low.x <= other.high.x
-    and other.low.x <= @high.x
-    and @low.y <= other.high.y
-    and other.low.y <= @high.y
-}
-
-pub fn Bounds.holds(self, other: Bounds) -> Bool {
-  @low.x <= other.low.x
-    and other.high.x <= @high.x
-    and @low.y <= other.low.y
-    and other.high.y <= @high.y
-}
+import ./bounds { Bounds }
 
 const side = 16
 const sample_count = side * side

@@ -1,20 +1,45 @@
 // The part of a page that a shape, or one stretch of a line, covers.
+import arrays
 import vectors { vec2 }
 import ./art { Point, Points }
-import ./footprint { Bounds, Mask, Samples }
+import ./bounds { Bounds, Run, Tree }
+import ./footprint { Mask, Samples }
 
 // All that's at least `inner` from a segment, and less than `outer`. A disc's segment is a point.
 pub data Stroke { start: Point, end: Point, inner: F64 = 0.0, outer: F64 }
 
-pub type Region = stroke(Stroke) | rect(Bounds) | polygon(Points)
+// `edges` has the bounds of the edge from each corner to the next.
+pub type Outline { corners: Points, edges: Tree }
+
+pub fn Outline.new(take corners: Points) -> Outline {
+  boxes = List.filled_by(corners.size, i => {
+    Bounds.around([corners[i], corners[(i + 1) % corners.size]])
+  })
+
+  Outline { corners, edges: Tree(boxes) }
+}
+
+pub type Region = stroke(Stroke) | rect(Bounds) | polygon(Outline)
 
 pub type Overlap = apart | partly | wholly
 
-pub fn Region.bounds(self) -> Bounds {
+const max_boxes = 8
+const min_box_side = 4.0
+
+// Boxes that hold all of it between them. One box around a long, slanting stroke would be mostly
+// empty, and every pixel in it would have to try that stroke.
+pub fn Region.boxes(self) -> List<Bounds> {
   match self {
-    :stroke(stroke) => Bounds.around([stroke.start, stroke.end], stroke.outer)
-    :rect(rect) => rect
-    :polygon(corners) => Bounds.around(corners)
+    :stroke(Stroke { start, end, outer, .. }) => {
+      slant = (end - start).abs()
+      count = (min(slant.x, slant.y) / (outer + min_box_side)).to_int_clamped(1, max_boxes)
+      List.filled_by(count, i => {
+        ends = arrays.map([i, i + 1], step => start.mix(end, F64(step) / F64(count)))
+        Bounds.around(ends, outer)
+      })
+    }
+    :rect(rect) => [rect]
+    :polygon(outline) => [Bounds.around(outline.corners)]
   }
 }
 
@@ -31,14 +56,15 @@ pub fn Region.overlap(self, window: Bounds) -> Overlap {
     :rect(rect) => {
       if rect.holds(window) { :wholly } else if rect.touches(window) { :partly } else { :apart }
     }
-    :polygon(corners) => {
-      var is_cut = false, is_inside = false
-      each_edge(corners, edge => {
-        is_cut = is_cut or edge.cuts(window)
+    :polygon(outline) => {
+      var is_inside = false
+      for run in outline.edges.runs(window) {
+        edge = outline.shortcut(run)
+        if run.is_near and edge.cuts(window) { return :partly }
         is_inside = is_inside != edge.is_right_of(window.middle().x, window.middle().y)
-      })
+      }
 
-      if is_cut { :partly } else if is_inside { :wholly } else { :apart }
+      if is_inside { :wholly } else { :apart }
     }
   }
 }
@@ -57,9 +83,12 @@ pub simd fn Region.mask(self, samples: Samples, window: Bounds) -> Mask {
     :rect(Bounds { low, high }) => {
       samples.select((x, y) => (low.x <= x) & (x < high.x) & (low.y <= y) & (y < high.y))
     }
-    :polygon(corners) => {
+    :polygon(outline) => {
       var inside = Mask.filled(false)
-      each_edge(corners, edge => inside.toggle(edge.left_of(samples, window)))
+      for run in outline.edges.runs(window) {
+        inside.toggle(outline.shortcut(run).left_of(samples, window))
+      }
+
       inside
     }
   }
@@ -80,8 +109,10 @@ fn Edge.new(a: Point, b: Point) -> Edge {
   if a.y < b.y { Edge { top: a, bottom: b } } else { Edge { top: b, bottom: a } }
 }
 
-fn each_edge(corners: Points, visit: fn(Edge)) {
-  for i, corner in corners { visit(Edge(corner, corners[(i + 1) % corners.size])) }
+// One edge from the start of a run of edges to its end. If the run stays to one side of a window,
+// putting this in its place changes nothing within that window.
+fn Outline.shortcut(self, run: Run) -> Edge {
+  Edge(@corners[run.first], @corners[if run.end == @corners.size { 0 } else { run.end }])
 }
 
 inline fn Edge.is_right_of(self, x: F64, y: F64) -> Bool {
@@ -95,7 +126,7 @@ fn Edge.cuts(self, window: Bounds) -> Bool {
 }
 
 // The samples that are to the left of it.
-simd fn Edge.left_of(self, samples: Samples, window: Bounds) -> Mask {
+inline fn Edge.left_of(self, samples: Samples, window: Bounds) -> Mask {
   ends_beside = [@top.y, @bottom.y].any(y => window.low.y <= y <= window.high.y)
   if ends_beside or @cuts(window) { return samples.select((x, y) => @is_right_of(x, y)) }
   Mask.filled(@is_right_of(window.middle().x, window.middle().y))

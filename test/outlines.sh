@@ -51,6 +51,8 @@ points 5000 'x = 74 + 60 * sin(7 * a) + 4 * rand(); y = 105 + 90 * sin(9 * a) + 
 compare scribble "$line" "$line" 10
 points 4000 'r = 60 + i % 2 * 10; x = 74 + r * cos(a); y = 105 + r * sin(a)' > points
 compare gear "$polygon" "$polygon 74 105" 20
+points 2000 'r = 8 + i % 2 * 62; x = 74 + r * cos(a); y = 105 + r * sin(a)' > points
+compare sunburst "$polygon" "$polygon 74 105" 10
 points 10000 'r = 300 + 20 * cos(300 * a); x = 374 + r * cos(a); y = 105 + r * sin(a)' > points
 compare coast "$polygon" "$polygon 374 105" 50
 
