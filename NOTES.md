@@ -1,9 +1,7 @@
 # Notes
 
 ## Open questions
-- Is it right that `facing` moves words but doesn't mirror them? Everything in such a drawing is to
-  lie as far from the gutter on both pages. For each letter to do so, the left page would have to
-  read mirrored, which rule 2 forbids. So rule 12 holds of a `text` as a whole, by its middle.
+None.
 
 ## Rules that must always hold
 1. Every sheet carries its own two consecutive pages.
@@ -23,7 +21,7 @@
     pause and while sheets turn. No cloth or bare paper shows between them, but for a hairline at a
     cover's hinge.
 12. Everything in a `facing` drawing lies as far from the gutter on a left page as on a right one,
-    at rest or in the air. A `text` does so by its middle, and still reads from left to right.
+    at rest or in the air. A `text` does so by its middle, and its letters are never mirrored.
 13. Fine ruling, strips and dots have the tone of their ink, however I divide them into shapes. Black
     ones take away the share of the paper's light that they cover, within a quarter of that share,
     at rest or in the air. Rectangles that meet hide the paper, and retraced ink gets no darker.
@@ -57,8 +55,7 @@
 - Shapes are cut off at the edge of the page.
 - Where a polygon overlaps itself it's left open, as in the middle of a five-pointed star.
 - A sheet has no thickness in the air. That passes from one stack to the other as the sheet turns.
-- A `render` that fails or is stopped leaves the frames that it saved, and the rest of any earlier
-  film.
+- A `render` that fails leaves the frames that it saved, and the rest of any earlier film.
 - After saving a whole film, `render` removes the folder's files that are named as later frames
   would be. It touches no other file and no folder, and with `--frame` it removes nothing.
 - `render` refuses a book file that's in the output folder under a frame's name.

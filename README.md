@@ -87,6 +87,14 @@ A book is refused if its sheets together are thicker than its pages are wide, to
 0.001 mm. The covers don't count, and an odd last page takes a whole sheet. So the default paper
 allows 1480 pages.
 
+## Limits
+- `facing` moves each `text` and shape separately, so a phrase in parts, or a hand-drawn accent,
+  needs `left` and `right`.
+- Several spaces in a `text` count as one.
+- A thick book's gutter can hide part of any page.
+- A stopped `render` leaves the rest of an earlier film, and perhaps a hidden partial file.
+- A book is refused if a link in the output folder leads out to it.
+
 ## What's proved
 The proofs cover where each leaf is in each frame, which drawings go on each face, and the order in
 which frames are saved. A leaf is a sheet or a cover. Three jobs around them are only tested:
