@@ -1,4 +1,4 @@
-// What one pixel sees of a page, as points that are spread evenly over it. Each point has just one
+// What one pixel sees of a page, as points that are scattered over it. Each point has just one
 // color, so ink counts for the area that it covers, however its shapes meet or overlap.
 import random
 import vectors { vec2 }
