@@ -1,5 +1,4 @@
 // The part of a page that a shape, or one stretch of a line, covers.
-import arrays
 import vectors { vec2 }
 import ./art { Point, Points }
 import ./bounds { Bounds, Run, Tree }
@@ -34,8 +33,8 @@ pub fn Region.boxes(self) -> List<Bounds> {
       slant = (end - start).abs()
       count = (min(slant.x, slant.y) / (outer + min_box_side)).to_int_clamped(1, max_boxes)
       List.filled_by(count, i => {
-        ends = arrays.map([i, i + 1], step => start.mix(end, F64(step) / F64(count)))
-        Bounds.around(ends, outer)
+        (from, to) = (F64(i) / F64(count), F64(i + 1) / F64(count))
+        Bounds.around([start.mix(end, from), start.mix(end, to)], outer)
       })
     }
     :rect(rect) => [rect]

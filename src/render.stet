@@ -1,5 +1,4 @@
 // Paints one pose as a PPM picture.
-import arrays
 import parallel
 import shading { Rgb }
 import vectors { vec2, vec3 }
@@ -183,20 +182,22 @@ fn Stage.hit(self, pixel: Vec2, index: Int) -> Hit {
   is_seen_from_behind = (triangle.normal().dot(normal) > 0.0) == (@sides[index] is :verso)
 
   place = @place_at(pixel, triangle)
-  on_artwork = artwork_point(place, @sides[index], @book.stock)
-  [across, down] = arrays.map([vec2(nudge, 0.0), vec2(0.0, nudge)], step => {
-    beside = artwork_point(@place_at(pixel + step, triangle), @sides[index], @book.stock)
-    (beside - on_artwork).scale(1.0 / nudge)
-  })
-
+  (side, stock) = (@sides[index], @book.stock)
+  on_artwork = artwork_point(place, side, stock)
+  across = artwork_point(@place_at(pixel + vec2(nudge, 0.0), triangle), side, stock) - on_artwork
+  down = artwork_point(@place_at(pixel + vec2(0.0, nudge), triangle), side, stock) - on_artwork
   pattern = pixel.dot(pattern_steps).floor_mod(1.0) * F64(pattern_count)
   Hit {
     finish: triangle.finish,
-    side: @sides[index],
+    side,
     position: @camera.eye + ray.scale(depth),
     normal: if is_seen_from_behind { -normal } else { normal },
     place,
     blur: @camera.pixel_size_at(depth) / max(normal.dot(ray).abs(), 0.02).sqrt(),
-    pixel: Footprint { across, down, pattern: pattern.to_int_clamped(0, pattern_count - 1) },
+    pixel: Footprint {
+      across: across.scale(1.0 / nudge),
+      down: down.scale(1.0 / nudge),
+      pattern: pattern.to_int_clamped(0, pattern_count - 1),
+    },
   }
 }
