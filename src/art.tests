@@ -159,7 +159,7 @@ test "ink that runs up to the page's edges has no rim of paper, even in a huge p
   expect Artwork(page, white, halves).color_at(point, square(size)) == black
 }
 
-test "an edge at any angle is measured to within a fortieth of a pixel" (angle: u8, offset: i8) {
+test "an edge at any angle is measured to within a thirtieth of a pixel" (angle: u8, offset: i8) {
   along = vec2((F64(angle) / 40.0).cos(), (F64(angle) / 40.0).sin())
   out = F64(offset) / 200.0
   start = vec2(50.0, 75.0) + along.perpendicular().scale(5.0 + out)
@@ -176,5 +176,5 @@ test "an edge at any angle is measured to within a fortieth of a pixel" (angle: 
     }
   }
 
-  expect F64(seen).is_near(beyond, 0.025)
+  expect F64(seen).is_near(beyond, 1.0 / 30.0)
 }

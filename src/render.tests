@@ -745,6 +745,9 @@ test "a tint has the share of a solid's ink that it covers, at rest or in the ai
   share = 0.05 + 0.45 * F64(percent) / 100.0
   blank = canvas.light("").sum()
   solid = canvas.light("rect #c0c0c0 60 60 60 60").sum() - blank
+
+  // The fold can hide all but a sliver of the square, which may lie between two rows of the tint.
+  if solid < 2.0 { return }
   tinted = canvas.light(tint.shapes(15 + Int(count) % 46, share)).sum() - blank
   expect (tinted - share * solid).abs() <= 0.25 * share * solid
 }
