@@ -12,9 +12,12 @@ stiff, and the spine rolls over as one stack grows and the other shrinks.
 
 `plan` lists the moves and pauses with their frames. `render` saves frame-00001.ppm and so on, at
 800 by 600 and 24 a second unless you give `--width`, `--height` or `--fps`. A frame of that size
-takes 1.4 MB, so the voyage's 462 take 665 MB. A whole film replaces any earlier one in its folder.
-Names take a sixth digit past 99999, where `*` lists them out of order, so give a player
-`frame-%05d.ppm`. The exit code is 2 for a bad book or option, and 3 if the output can't be written.
+takes 1.4 MB, so the voyage's 462 take 665 MB. Names take a sixth digit past 99999, where `*` lists
+them out of order, so give a player `frame-%05d.ppm`.
+
+A whole film replaces any earlier one in its folder. Once it's saved, `render` removes the files
+that are named as later frames would be, and touches no other file and no folder. With `--frame` it
+removes nothing. The exit code is 2 for a bad book or option, and 3 if the output can't be written.
 
 `flatplan` lists each page with its number, and the lines of the file whose `draw` reaches it:
 
@@ -74,8 +77,10 @@ edge of both. A `text` is centered on the reflected X, and still reads from left
 range takes `facing`, and never with `left` or `right`.
 
 A page is always named by its place in the book, whatever number it carries. Roman and arabic each
-count their own pages from 1, drawn or not. A `number` line has to start on an odd page and end on
-an even page or the last. It can't overlap another, or bring the roman pages above 3999.
+count their own pages from 1, drawn or not. A `number` line takes a range, even for one last page.
+It has to start on an odd page and end on an even page or the last. It can't overlap another, or
+bring the roman pages above 3999.
+
 Each `#` in a `text` becomes the page's number before it's centered, and on an unnumbered page that
 whole `text` is left out. A cover or a spread can't have one.
 
@@ -92,7 +97,8 @@ allows 1480 pages.
   needs `left` and `right`.
 - Several spaces in a `text` count as one.
 - A thick book's gutter can hide part of any page.
-- A stopped `render` leaves the rest of an earlier film, and perhaps a hidden partial file.
+- A `render` that fails or is stopped leaves the frames that it saved, and the rest of any earlier
+  film. A stopped one may leave a hidden partial file too.
 - A book is refused if a link in the output folder leads out to it.
 
 ## What's proved
