@@ -45,6 +45,42 @@ test "plan lists every move and pause" with scenarios {
   })
 }
 
+test "plan reads a byte-order mark and CR LF, and rounds each pause up by itself" with scenarios {
+  lines = [
+    "\u{feff}pages 21 // An odd count.",
+    "",
+    "pause front 0.01",
+    "pause front 0.25",
+    "pause 9 1",
+    "pause 2 0.5",
+    "pause back 1",
+    "pause inside-back 0.101",
+    "pause inside-front 1",
+  ]
+  stdout = """
+    1-1         pause on the front cover
+    2-4         pause on the front cover
+    5-19        open the front cover
+    20-31       riffle 4 sheets forward
+    32-41       pause on page 9
+    42-74       turn 3 sheets back
+    75-79       pause on page 2
+    80-101      riffle 10 sheets forward
+    102-116     close the back cover
+    117-126     pause on the back cover
+    127-141     open the back cover
+    142-143     pause on the inside of the back cover
+    144-167     riffle 11 sheets back
+    168-177     pause on the inside of the front cover
+    177 frames, 17.70 s at 10 a second
+
+    """
+  with_tool(() => {
+    write_file("book", lines.join("\r\n") + "\r\n")
+    expect run_command("plan book --fps 10") == CommandResult { stdout }
+  })
+}
+
 test "a bad book or option is refused" with scenarios {
   with_tool(() => {
     seconds = "seconds from 0.001 to 86400, to three places at most"
@@ -262,6 +298,23 @@ test "a misplaced facing is refused with its line" with scenarios {
   })
 }
 
+test "a bad text is refused with its line, even if it reaches no page" with scenarios {
+  (lines, message) = each(
+    (
+      "draw 1-4\ntext #000000 5 74 200 #\ndraw spread 2\nbare 1\ntext #000000 5 148 100 No. #",
+      "line 7: a cover or a spread has no page number for '#'",
+    ),
+    (
+      "draw 3-3 left\ntext #000000 5 74 100 It's 4, no?  // A & B\ntext #000000 5 74 120 A & B",
+      "line 5: expected A to Z, 0 to 9 or one of .,-'!?, but found '&'",
+    ),
+  )
+  with_tool(() => {
+    write_file("book", "pages 4\npause 1 1\n{lines}\n")
+    expect run_command("flatplan book") == refusal(2, message)
+  })
+}
+
 const tiny = "--fps 4 --width 32 --height 24"
 
 fn frame(folder: Str, number: Int) -> List<u8>? {
@@ -367,6 +420,20 @@ test "a shorter film removes the end of a longer one, and nothing else" with sce
     expect run_command("render short out {tiny}").exit_code == 0
     expect frame("out", 22) is not none and frame("out", 23) is none and frame("out", 60) is none
     for name in others { expect read_file("out/{name}") == "mine" }
+  })
+}
+
+test "the frame just past a film's end is removed, and can't be asked for" with scenarios {
+  text = "pages 2\npause 1 0.6\n"
+  with_tool(() => {
+    for path in ["book", "film/frame-00010.ppm", "film/frame-10.ppm"] { write_file(path, text) }
+    expect run_command("render book film {tiny}") == CommandResult { stdout: "saved 9 frames\n" }
+    for number in 1..=9 { expect frame("film", number) is not none }
+    expect read_file("film/frame-10.ppm") == text
+    expect run_command("plan film/frame-00010.ppm")
+      == refusal(2, "\"film/frame-00010.ppm\": no such file or folder")
+    expect run_command("render book film {tiny} --frame 10")
+      == refusal(2, "--frame must be 1 to 9 for this film")
   })
 }
 
@@ -485,7 +552,8 @@ test "a book that's too thick makes, changes and removes nothing" with scenarios
 
 test "a folder that can't be made is reported" with scenarios {
   with_tool(() => {
-    expect run_command("render short tour {tiny}").exit_code == 3
+    ended = run_command("render short tour {tiny}")
+    expect ended.exit_code == 3 and ended.stdout == "" and ended.stderr.contains("tour")
   })
 }
 
