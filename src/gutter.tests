@@ -1,13 +1,12 @@
 // Two pages that lie open side by side have to meet, so that a spread is one picture.
 import vectors { vec2, vec3 }
 import ./book_file
-import ./camera { Camera }
 import ./curl { Vec3 }
 import ./film { Film }
 import ./helpers { Instant, Weight }
 import ./model { Triangle }
 import ./motion { Move }
-import ./render
+import ./pictures { camera_for, paint }
 
 test "a blue spread is blue across the gutter, in a pause and in a turn" {
   (thickness, frame) = each((2.0, 117), (5.0, 150), (0.2, 117))
@@ -23,9 +22,10 @@ test "a blue spread is blue across the gutter, in a pause and in a turn" {
       rect #0000ff 0 0 296 210
     """)
   pose = Film.plan(book.binding, book.pauses, 24).pose(frame - 1)
-  row = render.ppm(book, pose, 800, 600).last_items(3 * 800 * 200)
+  picture = paint(book, pose, 800, 600)
   for column in 380..420 {
-    expect row[3 * column + 1] <= 10 and row[3 * column + 2] > 50
+    pixel = picture.at(column, 400)
+    expect pixel.green <= 10 and pixel.blue > 50
   }
 }
 
@@ -57,13 +57,13 @@ fn expect_blue_gutter(sheets: Int, thickness: F64, from: Int, goal: Int, percent
     """)
   move = Move.toward(book.binding, from, goal)
   pose = move.pose(move.duration_ms() * percent / 100)
-  pixels = render.ppm(book, pose, 121, 90).last_items(3 * 121 * 90)
-  camera = Camera(pose, book.stock, vec2(121.0, 90.0))
+  picture = paint(book, pose, 121, 90)
+  camera = camera_for(book, pose, 121, 90)
   for corner in sewn_corners(model.build(pose, book.stock), sheets) {
-    seen = camera.project(vec3(corner.x, 75.0, corner.z))
-    middle = seen.y.to_int_clamped(0, 89) * 121 + seen.x.to_int_clamped(0, 120)
-    for at in middle - 5..=middle + 5 {
-      expect pixels[3 * at] == 0 and pixels[3 * at + 1] == 0 and pixels[3 * at + 2] > 50
+    seam = camera.project(vec3(corner.x, 75.0, corner.z)).xy()
+    for aside in -5..=5 {
+      pixel = picture.under(seam + vec2(F64(aside), 0.0))
+      expect pixel.red == 0 and pixel.green == 0 and pixel.blue > 50
     }
   }
 }

@@ -3,6 +3,7 @@ import file_details
 import server/scenarios {
   CommandResult, main_host, read_file, read_file_bytes, run_command, write_file,
 }
+import ./pictures { Picture }
 
 const shut_book = "pages 2\npause front 0.5\n"
 
@@ -340,9 +341,8 @@ test "the files of a pause show its page, at the size that was asked" with scena
 
     // The pause on page 3, which has the red disc, is frames 12 to 16. Frame 22 is that on page 1.
     for number in [1, 12, 13, 14, 15, 16, 22] {
-      picture = frame("out", number) else panic("every frame is saved")
-      pixels = picture.strip_prefix("P6\n32 24\n255\n") else panic("the header is wrong")
-      has_red = pixels.chunks(3).any(pixel => pixel[0] > 200 and pixel[1] == 0)
+      picture = Picture(frame("out", number) else panic("every frame is saved"), 32, 24)
+      has_red = picture.pixels().any(pixel => pixel.red > 200 and pixel.green == 0)
       expect has_red == (12 <= number <= 16)
     }
   })

@@ -5,10 +5,8 @@ import ./book { Stock }
 import ./book_file
 import ./curl { Leaf }
 import ./motion { Move }
+import ./pictures { Picture, camera_for, height, paint, width }
 import ./spine { Spine }
-
-const width = 120
-const height = 90
 
 // The inks are pure, so that no light can turn one into another.
 table Ink | hex: Str  | channels: (Bool, Bool, Bool) {
@@ -30,11 +28,10 @@ fn marked_book(face: Str) -> Book {
     """)
 }
 
-fn pixels_with(picture: [u8], ink: Ink) -> List<Vec2> {
-  pixels = picture[picture.size - width * height * 3..]
+fn pixels_with(picture: Picture, ink: Ink) -> List<Vec2> {
   var found = List<Vec2>()
-  for i in 0..width * height {
-    if (pixels[3 * i] > 8, pixels[3 * i + 1] > 8, pixels[3 * i + 2] > 8) == ink.channels {
+  for i, pixel in picture.pixels() {
+    if (pixel.red > 8, pixel.green > 8, pixel.blue > 8) == ink.channels {
       found.push(vec2(F64(i % width), F64(i / width)))
     }
   }
@@ -47,10 +44,10 @@ fn middle_of(pixels: [Vec2]) -> Vec2? {
   vec2(pixels.sum(pixel => pixel.x), pixels.sum(pixel => pixel.y)).scale(1.0 / F64(pixels.size))
 }
 
-fn find(picture: [u8], ink: Ink) -> Vec2? { middle_of(pixels_with(picture, ink)) }
+fn find(picture: Picture, ink: Ink) -> Vec2? { middle_of(pixels_with(picture, ink)) }
 
 fn marks(book: Book, pose: Pose) -> List<Vec2> {
-  picture = ppm(book, pose, width, height)
+  picture = paint(book, pose)
   Ink.all.filter_map(ink => find(picture, ink))
 }
 
@@ -85,8 +82,7 @@ test "a face shows at its own opening alone, on its own side, and the right way 
 // Where a point of a leaf is in the picture, as `find` counts pixels.
 fn seen_at(book: Book, pose: Pose, leaf: Int, out: F64, up: F64) -> Vec2 {
   spot = Leaf(pose, book.stock, Spine(pose, book.stock), leaf).at(out, up)
-  camera = Camera(pose, book.stock, vec2(F64(width), F64(height)))
-  camera.project(spot.position).xy() - vec2(0.5, 0.5)
+  camera_for(book, pose).project(spot.position).xy() - vec2(0.5, 0.5)
 }
 
 test "a mark is where it was drawn, on a page of any size and stiffness" {
@@ -106,7 +102,7 @@ test "a mark is where it was drawn, on a page of any size and stiffness" {
       disc {Ink.red.hex} {x} {y} {0.1 * min(wide, high)}
     """)
   pose = Move.toward(book.binding, 3, 4).pose(ms)
-  found = find(ppm(book, pose, width, height), :red) else panic("the mark isn't in sight")
+  found = find(paint(book, pose), :red) else panic("the mark isn't in sight")
   expect (found - seen_at(book, pose, 3, out, high - y)).length() < 1.0
 }
 
@@ -124,7 +120,7 @@ test "a facing mark is as far from the gutter on both sides of a sheet, at rest 
     size {wide} 210
     """)
   pose = Move.toward(book.binding, 3, 4).pose(ms)
-  picture = ppm(book, pose, width, height)
+  picture = paint(book, pose)
   for (ink, out, up) in [(Ink.red, 95.0, 55.0), (Ink.green, 70.0, 140.0)] {
     found = find(picture, ink) else panic("the mark isn't in sight")
     expect (found - seen_at(book, pose, 3, out, up)).length() < 1.0
@@ -158,7 +154,7 @@ test "a face with no drawing has the color of its paper or its cloth" {
     (3, 85.0, :green),
     (4, 60.0, :red),
   ] {
-    picture = ppm(book, Pose.flat(book.binding, opening), width, height)
+    picture = paint(book, Pose.flat(book.binding, opening))
     expect pixels_with(picture, ink).has(vec2(x, 55.0))
   }
 }
@@ -187,7 +183,7 @@ const cross_row = 48
 
 // A pixel that mixes two inks has none.
 fn inks_across(book: Book, pose: Pose) -> List<Ink?> {
-  picture = ppm(book, pose, width, height)
+  picture = paint(book, pose)
   var inks = List<Ink?>.filled(width, none)
   for ink in Ink.all {
     for pixel in pixels_with(picture, ink) {
@@ -362,7 +358,7 @@ test "the pages' edges shift from the right to the left as the book is read" {
       draw {if on_left == 100 { "inside-back" } else { "{2 * on_left + 1}" }}
         rect #000000 -1 -1 150 212
       """)
-    picture = ppm(book, Pose.flat(book.binding, on_left + 1), width, height)
+    picture = paint(book, Pose.flat(book.binding, on_left + 1))
 
     // These columns cross the foot of each stack. How much of a fore edge shows depends on its
     // slope.
@@ -376,24 +372,18 @@ test "the pages' edges shift from the right to the left as the book is read" {
   }
 }
 
+fn red_at(book: Book, pose: Pose, point: Vec2) -> Int { paint(book, pose).under(point).red }
+
 test "an upright leaf shades the page below it" {
   book = marked_book("back")
   from = each(0, 3)
   move = Move.toward(book.binding, from, from + 1)
   levels = [move.duration_ms() / 2, move.duration_ms()].map(ms => {
     pose = move.pose(ms)
-    camera = Camera(pose, book.stock, vec2(F64(width), F64(height)))
-    seen = camera.project(vec3(30.0, 160.0, 0.0))
-    pixel = seen.y.to_int_clamped(0, height) * width + seen.x.to_int_clamped(0, width)
-    Int(ppm(book, pose, width, height).last_items(width * height * 3)[3 * pixel])
+    red_at(book, pose, camera_for(book, pose).project(vec3(30.0, 160.0, 0.0)).xy())
   })
 
   expect levels[0] < 190 and levels[1] > 230
-}
-
-fn level_at(book: Book, pose: Pose, pixel: Vec2) -> Int {
-  index = pixel.y.to_int_clamped(0, height) * width + pixel.x.to_int_clamped(0, width)
-  Int(ppm(book, pose, width, height).last_items(width * height * 3)[3 * index])
 }
 
 test "an upright sheet shades the table, and the sheets that follow it in a riffle" {
@@ -403,16 +393,15 @@ test "an upright sheet shades the table, and the sheets that follow it in a riff
   (goal, point) = each((2, vec3(50.0, 226.0, -board)), (7, vec3(45.0, 160.0, 0.0)))
   move = Move.toward(book.binding, 1, goal)
   (flat, upright) = (move.pose(0), move.pose(move.gait.flight_ms / 2))
-  camera = Camera(flat, book.stock, vec2(F64(width), F64(height)))
-  pixel = camera.project(point).xy()
-  expect level_at(book, upright, pixel) < level_at(book, flat, pixel) * 85 / 100
+  pixel = camera_for(book, flat).project(point).xy()
+  expect red_at(book, upright, pixel) < red_at(book, flat, pixel) * 85 / 100
 }
 
 test "both flat pages are bright, and a page darkens as it faces away from the lamp" {
   book = book_file.parse("pages 12\npause 1 1\nstiffness 10")
   levels = [0, 400, 700, 1100].map(ms => {
     pose = Move.toward(book.binding, 3, 4).pose(ms)
-    level_at(book, pose, seen_at(book, pose, 3, 100.0, 105.0))
+    red_at(book, pose, seen_at(book, pose, 3, 100.0, 105.0))
   })
 
   expect levels[0] > 230 and levels[1] > 230 and levels[2] < 210 and levels[3] > 230
@@ -435,7 +424,7 @@ test "a sheet that has just lifted, or nearly landed, hides the page below it" {
   move = Move.toward(book.binding, sheet, sheet + 1)
   margin = each(1, 10, 30)
   for (ms, hidden, shown) in [(margin, Ink.red, Ink.green), (1100 - margin, Ink.green, Ink.red)] {
-    picture = ppm(book, move.pose(ms), width, height)
+    picture = paint(book, move.pose(ms))
     expect find(picture, hidden) is none and find(picture, shown) is not none
   }
 }
@@ -444,7 +433,7 @@ test "a sheet that has just lifted, or nearly landed, hides the page below it" {
 test "a pixel that sees both sides of a sheet mixes its two pages" {
   book =
     inked_book(page => "rect {if page == 1 { Ink.red.hex } else { Ink.green.hex }} 0 0 148 210")
-  camera = Camera(Pose.flat(book.binding, 1), book.stock, vec2(F64(width), F64(height)))
+  camera = camera_for(book, Pose.flat(book.binding, 1))
   [a, b, c] = [vec2(0.0, 0.0), vec2(148.0, 0.0), vec2(74.0, 210.0)].map(place => {
     model.Corner { position: vec3(place.x, place.y, 0.0), normal: vec3(0.0, 0.0, 1.0), place }
   }) else panic("a triangle has three corners")
@@ -459,20 +448,12 @@ test "a pixel that sees both sides of a sheet mixes its two pages" {
   expect color.g > 0.0 and F64(color.r / color.g).is_near(2.0, 0.2)
 }
 
-// The red light of each pixel, which adds up as ink does.
-fn reds(book: Book, pose: Pose, wide: Pixels = width, high: Pixels = height) -> List<F64> {
-  pixels = ppm(book, pose, wide, high)
-  List.filled_by(wide * high, i => {
-    F64(shading.srgb(u32(pixels[pixels.size - 3 * (wide * high - i)])).b)
-  })
-}
-
 // The share of the paper's light that the drawing takes from each pixel, in a frame of the default
 // size that lies open at pages 2 and 3.
 fn darkening(drawing: Str) -> List<F64> {
   [blank, drawn] = ["", drawing].map(shapes => {
     book = book_file.parse("pages 40\npause 3 1\n{shapes}")
-    reds(book, Pose.flat(book.binding, 2), 800, 600)
+    paint(book, Pose.flat(book.binding, 2), 800, 600).red_light()
   }) else panic("there are two pictures")
 
   List.filled_by(blank.size, i => if drawn[i] == blank[i] {
@@ -540,9 +521,14 @@ fn Canvas.book(self, shapes: Str) -> Book {
   book_file.parse("pages 12\npause 1 1\npaper #000000\ncloth #000000\ndraw {face}\n{shapes}")
 }
 
+fn Canvas.paint(self, shapes: Str) -> Picture { paint(@book(shapes), @pose) }
+
+// All the red light in the picture.
+fn Canvas.light(self, shapes: Str) -> F64 { @paint(shapes).red_light().sum() }
+
 fn Canvas.ink(self, shape: Str, numbers: [F64]) -> F64 {
   drawn = "{shape} #c0c0c0 {numbers.map(number => "{number}").join(" ")}"
-  reds(@book(drawn), @pose).sum() - reds(@book(""), @pose).sum()
+  @light(drawn) - @light("")
 }
 
 // How wide and how high a rectangle at this point has to be, to be one pixel across in the picture.
@@ -631,8 +617,7 @@ test "rectangles of three pixels or more look like polygons, which leave no seam
     polygons.add("polygon #c0c0c0 {a.x} {a.y} {b.x} {a.y} {b.x} {b.y} {a.x} {b.y}\n")
   }
 
-  expect ppm(canvas.book(rects), canvas.pose, width, height)
-    == ppm(canvas.book(polygons), canvas.pose, width, height)
+  expect canvas.paint(rects) == canvas.paint(polygons)
 }
 
 test "a large rectangle keeps its shape where it goes over the fold of a curl" {
@@ -640,7 +625,8 @@ test "a large rectangle keeps its shape where it goes over the fold of a curl" {
   [rect, polygon] = [
     "rect #c0c0c0 16 12 122 110",
     "polygon #c0c0c0 16 12 138 12 138 122 16 122",
-  ].map(shape => ppm(canvas.book(shape), canvas.pose, 400, 300)) else panic("there are two shapes")
+  ].map(shape => paint(canvas.book(shape), canvas.pose, 400, 300))
+    else panic("there are two shapes")
 
   expect rect == polygon
 }
@@ -676,8 +662,8 @@ test "a rule doesn't flash as its page turns" {
 // The red levels in a patch of page 3, where blank paper has 246.
 fn patch(drawing: Str) -> List<Int> {
   book = book_file.parse("pages 4\npause 2 1\ndraw 3\n{drawing}")
-  pixels = ppm(book, Pose.flat(book.binding, 2), 800, 600).last_items(3 * 800 * 600)
-  List.filled_by(30 * 25, i => Int(pixels[3 * (800 * (370 + i / 30) + 540 + i % 30)]))
+  picture = paint(book, Pose.flat(book.binding, 2), 800, 600)
+  List.filled_by(30 * 25, i => picture.at(540 + i % 30, 370 + i / 30).red)
 }
 
 fn mean(levels: [Int]) -> F64 { F64(levels.sum()) / F64(levels.size) }
@@ -732,8 +718,6 @@ fn Tint.shapes(self, count: Size, share: F64) -> Text {
   if self is :one_line { "line #c0c0c0 {pen} {shapes.join(" ")}" } else { shapes.join("\n") }
 }
 
-fn Canvas.light(self, shapes: Str) -> List<F64> { reds(@book(shapes), @pose) }
-
 // A pixel is about 3 mm here, so the pitch runs from a third of a pixel to more than one.
 test "a tint has the share of a solid's ink that it covers, at rest or in the air" (
   tint: Tint,
@@ -743,20 +727,22 @@ test "a tint has the share of a solid's ink that it covers, at rest or in the ai
 ) {
   canvas = Canvas(3, Int(time) * 137 % 1100)
   share = 0.05 + 0.45 * F64(percent) / 100.0
-  blank = canvas.light("").sum()
-  solid = canvas.light("rect #c0c0c0 60 60 60 60").sum() - blank
+  blank = canvas.light("")
+  solid = canvas.light("rect #c0c0c0 60 60 60 60") - blank
 
   // The fold can hide all but a sliver of the square, which may lie between two rows of the tint.
   if solid < 2.0 { return }
-  tinted = canvas.light(tint.shapes(15 + Int(count) % 46, share)).sum() - blank
+  tinted = canvas.light(tint.shapes(15 + Int(count) % 46, share)) - blank
   expect (tinted - share * solid).abs() <= 0.25 * share * solid
 }
 
 // The two may be rounded to neighboring levels.
 fn Canvas.expect_alike(self, shapes: Str, others: Str) {
-  (first, second) =
-    (ppm(@book(shapes), @pose, width, height), ppm(@book(others), @pose, width, height))
-  for i, level in first { expect (Int(level) - Int(second[i])).abs() <= 1 }
+  second = @paint(others).pixels()
+  for i, a in @paint(shapes).pixels() {
+    b = second[i]
+    expect [a.red - b.red, a.green - b.green, a.blue - b.blue].all(step => step.abs() <= 1)
+  }
 }
 
 test "a rectangle looks the same however finely it's cut up" (time: u16, columns: u8, rows: u8) {
