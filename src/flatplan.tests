@@ -1,6 +1,7 @@
 // These tests compare a laid-out book with a slow model, which writes out every face by hand.
 import ./book { Book }
 import ./book_file { BadBook }
+import ./helpers { spread_over }
 import ./motion { Move, Pose }
 import ./render
 
@@ -199,7 +200,7 @@ test "every face looks as if it were written out by hand, at rest or in the air"
   start = Int(from) % openings
   move = Move.toward(binding, start, (start + 1 + Int(distance) % (openings - 1)) % openings)
   expect look_alike(book, by_hand, Pose.flat(binding, start))
-  expect look_alike(book, by_hand, move.pose(Int(time) * 137 % move.duration_ms()))
+  expect look_alike(book, by_hand, move.pose(spread_over(move.duration_ms(), time)))
 }
 
 test "a chapter opening and a spread look as if they were written out by hand" {

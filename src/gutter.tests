@@ -3,7 +3,7 @@ import vectors { vec2, vec3 }
 import ./book_file
 import ./curl { Vec3 }
 import ./film { Film }
-import ./helpers { Instant, Weight }
+import ./helpers { Instant, Weight, spread_over }
 import ./model { Triangle }
 import ./motion { Move }
 import ./pictures { camera_for, paint }
@@ -78,7 +78,7 @@ test "no cloth or bare paper shows in the gutter, at rest, in a turn or in a rif
   sheets = Int(count) % 20 + 1
   start = Int(from) % (sheets + 1)
   goal = (start + 1 + Int(distance) % sheets) % (sheets + 1)
-  expect_blue_gutter(sheets, weight.thickness, start + 1, goal + 1, Int(time) * 37 % 101)
+  expect_blue_gutter(sheets, weight.thickness, start + 1, goal + 1, spread_over(101, time))
 }
 
 test "none shows beside a cover as the first or the last sheet turns, or at a book's very middle" {

@@ -5,7 +5,7 @@ import ./binding { Binding }
 import ./book { Book, Stiffness, Stock }
 import ./footprint { Footprint }
 import ./layout { Layout }
-import ./motion { Move, Pose }
+import ./motion { Gait, Move, Pose }
 import ./numbering { Numbering, Styles }
 import ./spine { Vec2 }
 
@@ -32,6 +32,13 @@ pub table Length | scale: Int {
   long           | 13
   longest        | 391
 }
+
+// How long a sheet takes to turn by itself.
+pub const turn_ms = Gait.single.flight_ms
+
+// Turns a generated number into one below `count`. Tests favor small numbers, which would all fall
+// at the very start of a move, so the steps are long. They're prime, so that none is left out.
+pub fn spread_over(count: Int, drawn: Int) -> Int { drawn * 137 % count }
 
 pub data Instant {
   format: Format,
@@ -72,8 +79,7 @@ pub fn Instant.move(self) -> Move {
   Move.toward(binding, from, (from + 1 + Int(@distance) % (openings - 1)) % openings)
 }
 
-// The multiplier spreads the small numbers that a test favors over the whole move.
-pub fn Instant.ms(self) -> Int { Int(@time) * 137 % @move().duration_ms() }
+pub fn Instant.ms(self) -> Int { spread_over(@move().duration_ms(), @time) }
 
 pub fn Instant.pose(self) -> Pose { @move().pose(@ms()) }
 

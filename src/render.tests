@@ -4,7 +4,8 @@ import ./binding { Binding }
 import ./book { Stock }
 import ./book_file
 import ./curl { Leaf }
-import ./motion { Move }
+import ./helpers { spread_over, turn_ms }
+import ./motion { Gait, Move }
 import ./pictures { Picture, camera_for, height, paint, width }
 import ./spine { Spine }
 
@@ -90,7 +91,7 @@ test "a mark is where it was drawn, on a page of any size and stiffness" {
   (x, y) = (0.7 * wide, 0.75 * high)
 
   // The spine is at an odd page's left, and at an even page's right.
-  (page, out, ms) = each((5, x, 0), (5, x, 300), (6, wide - x, 800), (6, wide - x, 1100))
+  (page, out, ms) = each((5, x, 0), (5, x, 300), (6, wide - x, 800), (6, wide - x, turn_ms))
   book = book_file.parse("""
     pages 12
     pause 1 1
@@ -108,7 +109,7 @@ test "a mark is where it was drawn, on a page of any size and stiffness" {
 
 test "a facing mark is as far from the gutter on both sides of a sheet, at rest or in the air" {
   wide = each(120.0, 200.0)
-  ms = each(0, 300, 800, 1100)
+  ms = each(0, 300, 800, turn_ms)
   book = book_file.parse("""
     pages 12
     pause 1 1
@@ -339,7 +340,7 @@ test "facing words start at the left on both sides of a sheet, at rest or in the
       text {Ink.green.hex} 30 90 180 - W
       disc {Ink.blue.hex} 90 110 12
     """)
-  pose = Move.toward(book.binding, 3, 4).pose(each(0, 250, 850, 1100))
+  pose = Move.toward(book.binding, 3, 4).pose(each(0, 250, 850, turn_ms))
   [red, green, blue] = marks(book, pose) else panic("an ink is missing")
   expect red.x < blue.x - 2.0 and green.x > blue.x + 2.0
 }
@@ -399,7 +400,7 @@ test "an upright sheet shades the table, and the sheets that follow it in a riff
 
 test "both flat pages are bright, and a page darkens as it faces away from the lamp" {
   book = book_file.parse("pages 12\npause 1 1\nstiffness 10")
-  levels = [0, 400, 700, 1100].map(ms => {
+  levels = [0, 400, 700, turn_ms].map(ms => {
     pose = Move.toward(book.binding, 3, 4).pose(ms)
     red_at(book, pose, seen_at(book, pose, 3, 100.0, 105.0))
   })
@@ -423,7 +424,10 @@ test "a sheet that has just lifted, or nearly landed, hides the page below it" {
     """)
   move = Move.toward(book.binding, sheet, sheet + 1)
   margin = each(1, 10, 30)
-  for (ms, hidden, shown) in [(margin, Ink.red, Ink.green), (1100 - margin, Ink.green, Ink.red)] {
+  for (ms, hidden, shown) in [
+    (margin, Ink.red, Ink.green),
+    (turn_ms - margin, Ink.green, Ink.red),
+  ] {
     picture = paint(book, move.pose(ms))
     expect find(picture, hidden) is none and find(picture, shown) is not none
   }
@@ -509,6 +513,9 @@ fn Canvas.new(leaf: Int, ms: Int) -> Canvas {
   }
 }
 
+// A sheet, at a generated moment of its turn.
+fn Canvas.in_turn(time: u16) -> Canvas { Canvas(3, spread_over(turn_ms, time)) }
+
 fn Canvas.book(self, shapes: Str) -> Book {
   face = match @pose.binding.face(@leaf, @side) {
     :page(number) => "{number}"
@@ -569,7 +576,8 @@ test "a rectangle of up to a pixel has the ink of a line, at rest or in the air"
   percent: Percent,
   length: u8,
 ) {
-  canvas = Canvas(if is_cover { 0 } else { 3 }, Int(time) * 137 % 1500)
+  // A sheet lands sooner than a cover, and is at rest for the remaining time.
+  canvas = Canvas(if is_cover { 0 } else { 3 }, spread_over(Gait.cover.flight_ms, time))
   middle = vec2(40.0 + F64(x) / 4.0, 105.0)
   pixel = canvas.pixel_at(middle)
 
@@ -589,7 +597,7 @@ test "a rectangle of up to a pixel has the ink of a line, at rest or in the air"
 }
 
 test "a rectangle with no width or no height draws nothing" (time: u16, x: u8, length: u8) {
-  canvas = Canvas(3, Int(time) * 137 % 1100)
+  canvas = Canvas.in_turn(time)
   for (wide, high) in [(0.0, F64(length)), (F64(length), 0.0)] {
     expect canvas.ink("rect", [F64(x) / 2.0, 20.0, wide, high]) == 0.0
   }
@@ -600,7 +608,7 @@ test "rectangles of three pixels or more look like polygons, which leave no seam
   time: u16,
   extra: (u8, u8),
 ) {
-  ms = Int(time) * 137 % 1500
+  ms = spread_over(Gait.cover.flight_ms, time)
   canvas = Canvas(if Canvas(0, ms).side is :verso { 0 } else { 7 }, ms)
   var pixel = vec2(0.0, 0.0)
   for x in [0.0, 147.99] {
@@ -725,7 +733,7 @@ test "a tint has the share of a solid's ink that it covers, at rest or in the ai
   count: u8,
   percent: Percent,
 ) {
-  canvas = Canvas(3, Int(time) * 137 % 1100)
+  canvas = Canvas.in_turn(time)
   share = 0.05 + 0.45 * F64(percent) / 100.0
   blank = canvas.light("")
   solid = canvas.light("rect #c0c0c0 60 60 60 60") - blank
@@ -752,7 +760,7 @@ test "a rectangle looks the same however finely it's cut up" (time: u16, columns
     repeated(across, x => "rect #c0c0c0 {70.0 + wide * x} {80.0 + high * y} {wide} {high}")
   })
 
-  Canvas(3, Int(time) * 137 % 1100).expect_alike("rect #c0c0c0 70 80 30 40", pieces)
+  Canvas.in_turn(time).expect_alike("rect #c0c0c0 70 80 30 40", pieces)
 }
 
 test "a line looks the same in pieces, and no darker if it retraces itself" (
@@ -760,7 +768,7 @@ test "a line looks the same in pieces, and no darker if it retraces itself" (
   pen: u8,
   more: List<(u8, u8)>,
 ) {
-  canvas = Canvas(3, Int(time) * 137 % 1100)
+  canvas = Canvas.in_turn(time)
   points = ["60 90", "90 91"] + more.map(((x, y)) => "{60.0 + F64(x) / 8.0} {90.0 + F64(y) / 8.0}")
   line = "line #c0c0c0 {0.1 + F64(pen) / 50.0}"
   whole = "{line} {points.join(" ")}"
@@ -777,7 +785,7 @@ test "a fine rule keeps its share of ink all through a turn" {
   (pen, tolerance) = each((0.03, 0.5), (0.1, 0.25), (0.3, 0.25))
   is_upright = each(false, true)
   var weights = List<F64>()
-  for ms in 0..1100 by 50 {
+  for ms in 0..turn_ms by 50 {
     canvas = Canvas(3, ms)
     middle = vec2(90.0, 105.0)
     (_, rule) = canvas.rule_inks(middle, is_upright, pen, 100.0)
