@@ -3,9 +3,10 @@ import shading { srgb }
 import vectors { vec2 }
 import ./book { Book }
 import ./camera { Camera }
+import ./curl { Leaf }
 import ./motion { Pose }
 import ./render { Pixels }
-import ./spine { Vec2 }
+import ./spine { Spine, Vec2 }
 
 // Most tests paint at this size, where a pixel is about 3 mm of a flat page.
 pub const width = 120
@@ -29,6 +30,12 @@ pub fn paint(book: Book, pose: Pose, wide: Pixels = width, high: Pixels = height
 // The camera that `paint` looks through.
 pub fn camera_for(book: Book, pose: Pose, wide: Pixels = width, high: Pixels = height) -> Camera {
   Camera(pose, book.stock, vec2(F64(wide), F64(high)))
+}
+
+// Where a point of a leaf is in the picture, with each pixel's middle at whole numbers.
+pub fn seen_at(book: Book, pose: Pose, leaf: Int, out: F64, up: F64) -> Vec2 {
+  spot = Leaf(pose, book.stock, Spine(pose, book.stock), leaf).at(out, up)
+  camera_for(book, pose).project(spot.position).xy() - vec2(0.5, 0.5)
 }
 
 pub fn Picture.at(self, column: Int, row: Int) -> Pixel {
