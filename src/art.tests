@@ -73,11 +73,25 @@ fn has_point(shape: Shape, point: Point) -> Bool {
   }
 }
 
+// The mean of the last ink on each of a pixel's samples, on a black page.
+fn modeled_red(marks: [Mark], point: Point, pixel: Footprint) -> F32 {
+  samples = Window(point, pixel, page).samples()
+  var total = F32(0)
+  for i, x in samples.xs {
+    total += marks.last_where(mark => has_point(mark.shape, vec2(x, samples.ys[i])))?.color.r
+      else 0.0
+  }
+
+  total / 256.0
+}
+
 type Kind = disc | ring | rect | polygon | line
 
 // Its points may be off the page, and are seldom in order.
 data Sketch { kind: Kind, a: (u8, u8), b: (u8, u8), more: List<(u8, u8)>, width: u8 }
 
+// Tests favor small numbers, so the steps are long. They differ, or points would keep to a
+// diagonal.
 fn scatter(pair: (u8, u8)) -> Point {
   vec2(F64(Int(pair.0) * 37 % 140) - 20.0, F64(Int(pair.1) * 59 % 190) - 20.0)
 }
@@ -116,19 +130,8 @@ test "a pixel is the mean of the last ink on each of its samples" (
 
   corners = sketches.map(sketch => scatter(sketch.a))
   for point in corners + List.filled_by(12, i => scatter((u8(i), u8(3 * i)))) {
-    var total = F32(0)
-    _ = Window(point, pixel, page).samples().select((x, y) => {
-      total += marks.last_where(mark => has_point(mark.shape, vec2(x, y)))?.color.r else 0.0
-      true
-    })
-
-    expect artwork.color_at(point, pixel).r.is_near(total / 256.0, 1e-4)
+    expect artwork.color_at(point, pixel).r.is_near(modeled_red(marks, point, pixel), 1e-4)
   }
-}
-
-// The mean of `has_point` over a pixel's samples.
-fn modeled_ink(shape: Shape, point: Point, pixel: Footprint) -> F32 {
-  Window(point, pixel, page).samples().select((x, y) => has_point(shape, vec2(x, y))).share()
 }
 
 test "a long outline loses no detail, even where it crosses itself" {
@@ -140,9 +143,10 @@ test "a long outline loses no detail, even where it crosses itself" {
   })
 
   shape: Shape = if is_filled { :polygon(points) } else { :line(points, 0.3) }
-  artwork = Artwork(page, black, [Mark { shape, color: white }])
+  marks = [Mark { shape, color: white }]
+  artwork = Artwork(page, black, marks)
   for point in [points[0], points[300], points[1024], vec2(50.0, 75.0), vec2(20.0, 80.0)] {
-    expect artwork.color_at(point, square(0.7)).r == modeled_ink(shape, point, square(0.7))
+    expect artwork.color_at(point, square(0.7)).r == modeled_red(marks, point, square(0.7))
   }
 }
 

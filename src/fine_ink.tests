@@ -43,19 +43,53 @@ test "ruling is as faint with rectangles as with lines" {
   expect shares.all(share => share < 0.25)
 }
 
-test "a rectangle with no width is blank, a barcode is gray, and a band has no seams" {
-  bars = repeated(30, i => "rect #000000 {50.0 + 0.66 * i} 150 0.33 25")
+test "a barcode is as gray with rectangles as with lines" {
   lines = repeated(30, i => "line #000000 0.33 {50.165 + 0.66 * i} 100 {50.165 + 0.66 * i} 125")
-  band = repeated(40, i => "rect #c03020 {20.0 + 2.5 * i} 30 2.5 40")
-  shares = darkening("draw 2\nrect #000000 20 20 0 100\ndraw 3\n{bars}\n{lines}\n{band}")
-  expect total_in(shares, 0, 400, 0, 600) == 0.0
-
+  rects = repeated(30, i => "rect #000000 {50.0 + 0.66 * i} 150 0.33 25")
+  shares = darkening("draw 3\n{rects}\n{lines}")
   (with_lines, with_rects) =
     (total_in(shares, 400, 800, 340, 430), total_in(shares, 400, 800, 430, 600))
   expect (with_rects / with_lines).is_near(1.0, 0.25)
+}
+
+test "a band of rectangles has its ink's color, with no seams" {
+  band = repeated(40, i => "rect #c03020 {20.0 + 2.5 * i} 30 2.5 40")
 
   // This row runs along the middle of the band, whose ink has 57% of the paper's red.
-  expect shares[280 * 800..][445..610].all(share => share.is_near(0.43, 0.02))
+  expect darkening("draw 3\n{band}")[280 * 800..][445..610].all(share => share.is_near(0.43, 0.02))
+}
+
+// The red levels in a patch of page 3, where blank paper has 246.
+fn patch(drawing: Str) -> List<Int> {
+  book = book_file.parse("pages 4\npause 2 1\ndraw 3\n{drawing}")
+  picture = paint(book, Pose.flat(book.binding, 2), 800, 600)
+  List.filled_by(30 * 25, i => picture.at(540 + i % 30, 370 + i / 30).red)
+}
+
+fn mean(levels: [Int]) -> F64 { F64(levels.sum()) / F64(levels.size) }
+
+test "black strips of half a millimeter hide the paper" {
+  expect patch(repeated(420, i => "rect #000000 0 {0.5 * i} 148 0.5")).all(red => red <= 40)
+}
+
+test "close ruling in one line has its true tone, and looks as it does in many" {
+  turns = List.filled_by(400, i => {
+    y = 50.0 + 0.25 * F64(i)
+    if i % 2 == 0 { "0 {y} 148 {y}" } else { "148 {y} 0 {y}" }
+  })
+
+  in_one = mean(patch("line #000000 0.1 {turns.join(" ")}"))
+  in_many = mean(patch(turns.map(turn => "line #000000 0.1 {turn}").join("\n")))
+  expect 180.0 <= in_one <= 210.0 and in_one.is_near(in_many, 1.0)
+}
+
+test "small dots have their true tone, with no strong moire" {
+  dots = repeated(40, y => {
+    repeated(40, x => "disc #000000 {70.25 + 0.5 * x} {100.25 + 0.5 * y} 0.1")
+  })
+
+  levels = patch(dots)
+  expect 228.0 <= mean(levels) <= 235.0 and levels.all(red => 224 <= red <= 239)
 }
 
 // The leaf that's turning, and one of its faces, which is drawn on in gray over black.
@@ -158,25 +192,13 @@ test "a rectangle of up to a pixel has the ink of a line, at rest or in the air"
 
 test "a rectangle with no width or no height draws nothing" (time: u16, x: u8, length: u8) {
   canvas = Canvas.in_turn(time)
-  for (wide, high) in [(0.0, F64(length)), (F64(length), 0.0)] {
-    expect canvas.ink("rect", [F64(x) / 2.0, 20.0, wide, high]) == 0.0
+  for size in ["0 {length}", "{length} 0"] {
+    expect canvas.paint("rect #c0c0c0 {F64(x) / 2.0} 20 {size}") == canvas.paint("")
   }
 }
 
-// A cover is flat, so its pixels are largest at a corner. The two insides take in every angle.
-test "rectangles of three pixels or more look like polygons, which leave no seams" (
-  time: u16,
-  extra: (u8, u8),
-) {
-  ms = spread_over(Gait.cover.flight_ms, time)
-  canvas = Canvas(if Canvas(0, ms).side is :verso { 0 } else { 7 }, ms)
-  var pixel = vec2(0.0, 0.0)
-  for x in [0.0, 147.99] {
-    for y in [0.0, 209.99] { pixel = pixel.max(canvas.pixel_at(vec2(x, y))) }
-  }
-
-  size =
-    pixel.scale(3.0).min(vec2(10_000.0, 10_000.0)) + vec2(F64(extra.0), F64(extra.1)).scale(0.1)
+// Four rectangles of this size meet at the middle of the page.
+fn Canvas.expect_like_polygons(self, size: Vec2) {
   var rects = "", polygons = ""
   for (column, row) in [(0.0, 0.0), (-1.0, 0.0), (0.0, -1.0), (-1.0, -1.0)] {
     a = vec2(74.0, 105.0) + vec2(column, row).times(size)
@@ -185,7 +207,19 @@ test "rectangles of three pixels or more look like polygons, which leave no seam
     polygons.add("polygon #c0c0c0 {a.x} {a.y} {b.x} {a.y} {b.x} {b.y} {a.x} {b.y}\n")
   }
 
-  expect canvas.paint(rects) == canvas.paint(polygons)
+  expect @paint(rects) == @paint(polygons)
+}
+
+// The sides go from a hundredth of a millimeter to more than the page has room for. The insides of
+// the two covers take in every angle.
+test "rectangles that meet look like their polygons, whether they're fine or large" (
+  time: u16,
+  sides: (u8, u8),
+) {
+  ms = spread_over(Gait.cover.flight_ms, time)
+  canvas = Canvas(if Canvas(0, ms).side is :verso { 0 } else { 7 }, ms)
+  size = vec2(F64(spread_over(256, sides.0) + 1), F64(spread_over(256, sides.1) + 1))
+  for unit in [0.01, 0.5] { canvas.expect_like_polygons(size.scale(unit)) }
 }
 
 test "a large rectangle keeps its shape where it goes over the fold of a curl" {
@@ -225,39 +259,6 @@ test "a rule doesn't flash as its page turns" {
 
   expect weights.size > 45
   for i in 1..weights.size { expect weights[i].is_near(weights[i - 1], 0.1) }
-}
-
-// The red levels in a patch of page 3, where blank paper has 246.
-fn patch(drawing: Str) -> List<Int> {
-  book = book_file.parse("pages 4\npause 2 1\ndraw 3\n{drawing}")
-  picture = paint(book, Pose.flat(book.binding, 2), 800, 600)
-  List.filled_by(30 * 25, i => picture.at(540 + i % 30, 370 + i / 30).red)
-}
-
-fn mean(levels: [Int]) -> F64 { F64(levels.sum()) / F64(levels.size) }
-
-test "black strips of half a millimeter hide the paper" {
-  expect patch(repeated(420, i => "rect #000000 0 {0.5 * i} 148 0.5")).all(red => red <= 40)
-}
-
-test "close ruling in one line has its true tone, and looks as it does in many" {
-  turns = List.filled_by(400, i => {
-    y = 50.0 + 0.25 * F64(i)
-    if i % 2 == 0 { "0 {y} 148 {y}" } else { "148 {y} 0 {y}" }
-  })
-
-  in_one = mean(patch("line #000000 0.1 {turns.join(" ")}"))
-  in_many = mean(patch(turns.map(turn => "line #000000 0.1 {turn}").join("\n")))
-  expect 180.0 <= in_one <= 210.0 and in_one.is_near(in_many, 1.0)
-}
-
-test "small dots have their true tone, with no strong moire" {
-  dots = repeated(40, y => {
-    repeated(40, x => "disc #000000 {70.25 + 0.5 * x} {100.25 + 0.5 * y} 0.1")
-  })
-
-  levels = patch(dots)
-  expect 228.0 <= mean(levels) <= 235.0 and levels.all(red => 224 <= red <= 239)
 }
 
 // Ways to ink a share of a square that's 60 mm each way.

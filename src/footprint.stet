@@ -8,7 +8,7 @@ import ./bounds { Bounds }
 const side = 16
 const sample_count = side * side
 
-pub type Samples { xs: [F64; sample_count], ys: [F64; sample_count] }
+pub type Samples { pub readonly xs: [F64; sample_count], pub readonly ys: [F64; sample_count] }
 
 // A pixel sees this far each way from its middle, in pixels. Its sight fades across the border with
 // each neighbor as the neighbor's grows, so no ink is lost, and close ruling has much less moire.
