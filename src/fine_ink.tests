@@ -246,19 +246,55 @@ test "a rectangle gains weight gradually as it widens" {
   }
 }
 
-// Each of these goes from several pixels to less than one as its page turns. It runs off the page,
+// The ink that an upright rule should have, found without painting one. Each bit of it counts for
+// its area in the picture, times the light there in `solid`, a picture of the whole face in ink.
+// That takes in the shading, the shadows and whatever the fold hides.
+fn Canvas.due_ink(self, x: F64, pen: F64, solid: Picture) -> F64 {
+  stock = Stock {}
+  leaf = Leaf(@pose, stock, Spine(@pose, stock), @leaf)
+  camera = Camera(@pose, stock, vec2(F64(width), F64(height)))
+  var total = 0.0
+  for column in -2..=2 {
+    for row in 0..210 {
+      bit = vec2(x + pen * F64(column) / 5.0, F64(row) + 0.5)
+      [here, right, below] = [bit, bit + vec2(pen / 5.0, 0.0), bit + vec2(0.0, 1.0)].map(point => {
+        place = model.artwork_point(point, @side, stock)
+        camera.project(leaf.at(place.x, place.y).position).xy()
+      }) else panic("there are three points")
+
+      // A bit that faces away has a negative area.
+      area = max((right - here).cross(below - here), 0.0)
+      total += area * solid.under(here.scale(F64(solid_zoom))).red_light()
+    }
+  }
+
+  total
+}
+
+// The solid's picture is this many times as large, so that less of it is mixed with what's beside.
+const solid_zoom = 3
+
+// Each rule goes from several pixels to less than one as its page turns. It runs off the page,
 // since only the line has round ends, and at the fold they can be all that's in sight.
 test "a rule doesn't flash as its page turns" {
-  pen = each(5.0, 10.0)
-  weights = List
-    .filled_by(55, frame => {
-      (rect, line) = Canvas(3, 20 * frame).rule_inks(vec2(90.0, 105.0), true, pen, 250.0)
-      if line > 0.0 { rect / line } else { none }
-    })
-    .filter_map(weight => weight)
+  set_time_limit(120s)
+  var frames_in_sight = [0, 0]
+  for ms in 0..turn_ms by 20 {
+    canvas = Canvas(3, ms)
+    all_ink = canvas.book("rect #c0c0c0 0 0 148 210")
+    solid = paint(all_ink, canvas.pose, solid_zoom * width, solid_zoom * height)
+    for i, pen in [5.0, 10.0] {
+      (rect, line) = canvas.rule_inks(vec2(90.0, 105.0), true, pen, 250.0)
+      due = canvas.due_ink(90.0, pen, solid)
 
-  expect weights.size > 45
-  for i in 1..weights.size { expect weights[i].is_near(weights[i - 1], 0.1) }
+      // Seen edge on, even the solid is a sliver. The last term allows for that, and is less than
+      // a two-hundredth of the rule's ink at rest.
+      expect rect == line and rect.is_near(due, 0.05 * due + 0.03 * pen)
+      if rect > 0.0 { frames_in_sight[i] += 1 }
+    }
+  }
+
+  expect frames_in_sight.all(count => count > 45)
 }
 
 // Ways to ink a share of a square that's 60 mm each way.

@@ -15,6 +15,11 @@ pub const height = 90
 // Each level is from 0 to 255, as it is in the file.
 pub data Pixel { red: Int, green: Int, blue: Int }
 
+const light_of_red = List.filled_by(256, level => F64(srgb(u32(level) << 16).r))
+
+// This is from 0 to 1. Unlike a level, it adds up as ink does.
+pub fn Pixel.red_light(self) -> F64 { light_of_red[@red] }
+
 pub type Picture { wide: Pixels, high: Pixels, levels: List<u8> }
 
 pub fn Picture.new(ppm: [u8], wide: Pixels, high: Pixels) -> Picture {
@@ -56,10 +61,7 @@ pub fn Picture.pixels(self) -> List<Pixel> {
   List.filled_by(@wide * @high, i => @at(i % @wide, i / @wide))
 }
 
-// The red light of each pixel, from 0 to 1. Unlike its level, this adds up as ink does.
-pub fn Picture.red_light(self) -> List<F64> { @pixels().map(pixel => light_of_red[pixel.red]) }
-
-const light_of_red = List.filled_by(256, level => F64(srgb(u32(level) << 16).r))
+pub fn Picture.red_light(self) -> List<F64> { @pixels().map(pixel => pixel.red_light()) }
 
 test "a picture is read row by row, and each pixel as red, green and blue" {
   levels = List.filled_by(16 * 17, i => [u8(i % 16 * 17), u8(i / 16), u8(7)])
