@@ -1,3 +1,4 @@
+import vectors { vec2 }
 import ./binding { Binding }
 import ./helpers { Format, Instant, Segment, Weight, cross_each_other }
 import ./motion { Move }
@@ -10,25 +11,56 @@ fn exposed(pose: Pose, stock: Stock) -> List<Leaf> {
   List.filled_by(end - first, i => Leaf(pose, stock, Spine(pose, stock), first + i))
 }
 
-fn expect_unstretched(now: Instant, x: u8, y: u8) {
-  stock = now.stock()
-  up = stock.height * F64(y) / 255.0
-  step = 1e-6
-  for leaf in exposed(now.pose(), stock) {
-    // A sheet that's leaving a cover bends too tightly for this step, so it's measured past that.
-    crease = if leaf.root.radius.abs() < 0.005 { leaf.root.length() } else { 0.0 }
-    out = max(stock.width * F64(x) / 255.0, crease)
-    here = leaf.at(out, up)
-    across = (leaf.at(out + step, up).position - here.position).scale(1.0 / step)
-    along = (leaf.at(out, up + step).position - here.position).scale(1.0 / step)
-    expect across.length().is_near(1.0, 1e-4) and along.length().is_near(1.0, 1e-4)
-    expect across.dot(along).abs() < 1e-4
-    expect (across.cross(along) - here.normal).length() < 1e-3
+const usual_step = 1e-6
+
+// Takes a step along the paper each way, and measures how far that goes in space.
+fn expect_unstretched_at(leaf: Leaf, out: F64, up: F64, out_step: F64) {
+  here = leaf.at(out, up)
+  across = (leaf.at(out + out_step, up).position - here.position).scale(1.0 / out_step)
+  along = (leaf.at(out, up + usual_step).position - here.position).scale(1.0 / usual_step)
+  expect across.length().is_near(1.0, 1e-4) and along.length().is_near(1.0, 1e-4)
+  expect across.dot(along).abs() < 1e-4
+  expect (across.cross(along) - here.normal).length() < 1e-3
+}
+
+// A sheet that's leaving a cover, or landing on one, bends too tightly for the usual step.
+fn is_tight(root: Root) -> Bool { root.radius.abs() < 0.005 and root.length() > 0.0 }
+
+fn expect_unstretched(pose: Pose, stock: Stock, x: u8, y: u8) {
+  (share, up) = (F64(x) / 255.0, stock.height * F64(y) / 255.0)
+  for leaf in exposed(pose, stock) {
+    if not is_tight(leaf.root) {
+      expect_unstretched_at(leaf, stock.width * share, up, usual_step)
+      continue
+    }
+
+    arc = leaf.root.length()
+    expect_unstretched_at(leaf, max(stock.width * share, arc), up, usual_step)
+
+    // The root itself takes a step to its own scale. Rounding would swamp that anywhere but at 0,
+    // so the leaf is moved there.
+    moved = Leaf { ..leaf, root: Root { ..leaf.root, origin: vec2(0.0, 0.0) } }
+    expect_unstretched_at(moved, 0.999 * arc * share, up, arc / 10_000.0)
   }
 }
 
 test "paper doesn't stretch, and its normal is square to it" (now: Instant, x: u8, y: u8) {
-  expect_unstretched(now, x, y)
+  expect_unstretched(now.pose(), now.stock(), x, y)
+}
+
+// Generated moments seldom fall this near to a cover.
+test "paper doesn't stretch in the tightest roots, as a sheet leaves a cover or lands on one" {
+  (sheets, thickness) = each((1, 0.01), (6, 0.2), (6, 5.0), (14_800, 0.01))
+  (from, goal) = each((1, 2), (2, 1), (sheets, sheets + 1), (sheets + 1, sheets))
+  (move, stock) = (Move.toward(Binding { pages: 2 * sheets }, from, goal), Stock { thickness })
+  var tight_roots = 0
+  for ms in 0..move.duration_ms() {
+    pose = move.pose(ms)
+    tight_roots += exposed(pose, stock).count(leaf => is_tight(leaf.root))
+    for x in [u8(0), 128, 255] { expect_unstretched(pose, stock, x, 100) }
+  }
+
+  expect tight_roots > 0
 }
 
 test "paper doesn't stretch in the thickest book" {
@@ -43,7 +75,7 @@ test "paper doesn't stretch in the thickest book" {
     time: 6,
   }
 
-  expect_unstretched(now, 104, 0)
+  expect_unstretched(now.pose(), now.stock(), 104, 0)
 }
 
 // Cuts the leaf with the plane at y. The cut stops where it would leave the paper. The more sheets
