@@ -4,15 +4,13 @@ import shading { Rgb }
 import vectors { vec2 }
 import ./bounds { Bounds, Tree }
 import ./footprint { Footprint, Mask, Window }
+import ./geometry { Points, Vec2 }
 import ./region { Outline, Region, Stroke }
 
-pub type Point = vectors.Vec2<F64>
-pub type Points = List<Point> where it.size >= 2
-
 pub type Shape =
-  | disc(center: Point, radius: F64)
-  | ring(center: Point, radius: F64, width: F64)
-  | rect(corner: Point, size: Point)
+  | disc(center: Vec2, radius: F64)
+  | ring(center: Vec2, radius: F64, width: F64)
+  | rect(corner: Vec2, size: Vec2)
   | polygon(corners: Points)
   | line(points: Points, width: F64)
 
@@ -21,10 +19,10 @@ pub data Mark { shape: Shape, color: Rgb }
 data Patch { region: Region, color: Rgb }
 
 // `owners` has the index of the patch for each of the tree's boxes.
-pub type Artwork { size: Point, ground: Rgb, patches: List<Patch>, tree: Tree, owners: List<Size> }
+pub type Artwork { size: Vec2, ground: Rgb, patches: List<Patch>, tree: Tree, owners: List<Size> }
 
 // Later marks cover earlier ones.
-pub fn Artwork.new(size: Point, ground: Rgb, marks: [Mark]) -> Artwork {
+pub fn Artwork.new(size: Vec2, ground: Rgb, marks: [Mark]) -> Artwork {
   patches =
     marks.flat_map(mark => mark.shape.regions().map(region => Patch { region, color: mark.color }))
   var boxes = List<(Bounds, Size)>()
@@ -38,7 +36,7 @@ pub fn Artwork.new(size: Point, ground: Rgb, marks: [Mark]) -> Artwork {
 }
 
 // The mean color of the page over the pixel that's centered on this point.
-pub fn Artwork.color_at(self, point: Point, pixel: Footprint) -> Rgb {
+pub fn Artwork.color_at(self, point: Vec2, pixel: Footprint) -> Rgb {
   window = Window(point, pixel, @size)
 
   // Most pixels are all of one color. Only the patches above the last that fills one need samples.
@@ -71,7 +69,7 @@ pub fn Artwork.color_at(self, point: Point, pixel: Footprint) -> Rgb {
   total + below * bare.share()
 }
 
-pub fn Shape.moved(self, step: Point) -> Shape {
+pub fn Shape.moved(self, step: Vec2) -> Shape {
   match self {
     :disc(center, radius) => :disc(center + step, radius)
     :ring(center, radius, width) => :ring(center + step, radius, width)
@@ -82,7 +80,7 @@ pub fn Shape.moved(self, step: Point) -> Shape {
 }
 
 // The point that's as far from a page's right edge as this one is from its left.
-pub fn reflect(point: Point, page_width: F64) -> Point { vec2(page_width - point.x, point.y) }
+pub fn reflect(point: Vec2, page_width: F64) -> Vec2 { vec2(page_width - point.x, point.y) }
 
 pub fn Shape.reflected(self, page_width: F64) -> Shape {
   match self {

@@ -1,7 +1,7 @@
 import shading { black, gray, white }
 import ./helpers { square }
 
-const page: Point = vec2(100.0, 150.0)
+const page: Vec2 = vec2(100.0, 150.0)
 
 // How much white the shape puts on a black page.
 fn ink(shape: Shape, x: F64, y: F64, size: F64 = 0.1) -> F32 {
@@ -16,13 +16,13 @@ test "a disc is filled and a ring isn't" {
 }
 
 test "a polygon may be concave, and may run off the page" {
-  corners: List<Point> = [vec2(-50.0, 10.0), vec2(90.0, 50.0), vec2(-50.0, 90.0), vec2(30.0, 50.0)]
+  corners: List<Vec2> = [vec2(-50.0, 10.0), vec2(90.0, 50.0), vec2(-50.0, 90.0), vec2(30.0, 50.0)]
   expect [20.0, 40.0, 95.0].map(x => ink(:polygon(corners), x, 50.0)) == [0.0, 1.0, 0.0]
 }
 
 test "no paper shows between two polygons that meet" {
   marks = [0.0, 100.0].map(x => {
-    corners: List<Point> = [vec2(50.0, 0.0), vec2(50.0, 150.0), vec2(x, 75.0)]
+    corners: List<Vec2> = [vec2(50.0, 0.0), vec2(50.0, 150.0), vec2(x, 75.0)]
     Mark { shape: :polygon(corners), color: black }
   })
 
@@ -45,7 +45,7 @@ test "a later mark covers an earlier one" {
 }
 
 // A slow, plain model of the shapes, as README.md describes them.
-fn has_point(shape: Shape, point: Point) -> Bool {
+fn has_point(shape: Shape, point: Vec2) -> Bool {
   match shape {
     :disc(center, radius) => (point - center).length() < radius
     :ring(center, radius, width) => ((point - center).length() - radius).abs() < width / 2.0
@@ -74,7 +74,7 @@ fn has_point(shape: Shape, point: Point) -> Bool {
 }
 
 // The mean of the last ink on each of a pixel's samples, on a black page.
-fn modeled_red(marks: [Mark], point: Point, pixel: Footprint) -> F32 {
+fn modeled_red(marks: [Mark], point: Vec2, pixel: Footprint) -> F32 {
   samples = Window(point, pixel, page).samples()
   var total = F32(0)
   for i, x in samples.xs {
@@ -92,7 +92,7 @@ data Sketch { kind: Kind, a: (u8, u8), b: (u8, u8), more: List<(u8, u8)>, width:
 
 // Tests favor small numbers, so the steps are long. They differ, or points would keep to a
 // diagonal.
-fn scatter(pair: (u8, u8)) -> Point {
+fn scatter(pair: (u8, u8)) -> Vec2 {
   vec2(F64(Int(pair.0) * 37 % 140) - 20.0, F64(Int(pair.1) * 59 % 190) - 20.0)
 }
 

@@ -1,16 +1,16 @@
 // Upright boxes on a page, and a tree that finds those near a place without trying them all.
 import vectors { vec2 }
-import ./art { Point }
+import ./geometry { Vec2 }
 
-pub data Bounds { low: Point, high: Point }
+pub data Bounds { low: Vec2, high: Vec2 }
 
-pub fn Bounds.around(points: [Point], margin: F64 = 0.0) -> Bounds {
+pub fn Bounds.around(points: [Vec2], margin: F64 = 0.0) -> Bounds {
   var low = points[0], high = points[0]
   for point in points { (low, high) = (low.min(point), high.max(point)) }
   Bounds { low: low - vec2(margin, margin), high: high + vec2(margin, margin) }
 }
 
-pub fn Bounds.middle(self) -> Point { (@low + @high).scale(0.5) }
+pub fn Bounds.middle(self) -> Vec2 { (@low + @high).scale(0.5) }
 
 pub fn Bounds.touches(self, other: Bounds) -> Bool {
   @low.x <= other.high.x
@@ -84,7 +84,7 @@ pub Runs is Iterator {
 }
 
 // How far its middle is along a Z curve over the page. Sorting by this keeps near boxes together.
-pub fn Bounds.z_order(self, page: Point) -> Int {
+pub fn Bounds.z_order(self, page: Vec2) -> Int {
   cell = @middle().scale(4096.0 / max(page.x, page.y))
   (x, y) = (cell.x.to_int_clamped(0, 4095), cell.y.to_int_clamped(0, 4095))
   var order = 0

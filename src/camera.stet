@@ -2,10 +2,10 @@
 import math { pi }
 import vectors { vec2, vec3 }
 import ./book { Stock }
-import ./curl { Vec3 }
+import ./geometry { Vec2, Vec3 }
 import ./model { board }
 import ./motion { Pose }
-import ./spine { Spine, Vec2, overhang, progress }
+import ./spine { Spine, overhang, progress }
 
 const elevation = F64(65).to_radians()
 const ahead: Vec3 = vec3(0.0, elevation.cos(), -elevation.sin())

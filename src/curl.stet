@@ -6,10 +6,9 @@
 import math { pi }
 import vectors { vec3 }
 import ./book { Stock }
+import ./geometry { Vec3 }
 import ./motion { Pose }
 import ./spine { Root, Spine, forward, progress, upward }
-
-pub type Vec3 = vectors.Vec3<F64>
 
 // `normal` points out of the recto.
 pub data Spot { position: Vec3, normal: Vec3 }

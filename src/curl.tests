@@ -1,8 +1,8 @@
 import vectors { vec2 }
 import ./binding { Binding }
+import ./geometry { Vec2 }
 import ./helpers { Format, Instant, Segment, Weight, cross_each_other }
 import ./motion { Move }
-import ./spine { Vec2 }
 
 // The leaves in the air, and the top of each stack, in their order.
 fn exposed(pose: Pose, stock: Stock) -> List<Leaf> {

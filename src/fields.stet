@@ -1,9 +1,9 @@
 // Reads the words of one line of a book file as values, and checks their ranges.
 import shading { Rgb }
 import vectors { vec2 }
-import ./art { Point, Points }
 import ./binding { PageCount, PageRange }
 import ./film { PauseMs }
+import ./geometry { Points, Vec2 }
 
 // Shapes may run off the page, by up to this many millimeters.
 const max_length = 100_000.0
@@ -83,7 +83,7 @@ pub fn Fields.number(edit self, name: Str, low: F64, high: F64) -> F64 {
 
 pub fn Fields.length(edit self, name: Str) -> F64 { @number(name, 0.0, max_length) }
 
-pub fn Fields.point(edit self) -> Point {
+pub fn Fields.point(edit self) -> Vec2 {
   x = @number("an x", -max_length, max_length)
   vec2(x, @number("a y", -max_length, max_length))
 }
@@ -92,7 +92,7 @@ pub fn Fields.point(edit self) -> Point {
 pub fn Fields.points(edit self, at_least: Int) -> Points {
   require at_least >= 2
 
-  var points = List<Point>()
+  var points = List<Vec2>()
   while points.size < at_least or @peek() is not none { points.push(@point()) }
   points
 }

@@ -6,11 +6,12 @@ import ./book { Book, Stock }
 import ./book_file
 import ./camera { Camera }
 import ./curl { Leaf }
+import ./geometry { Vec2 }
 import ./helpers { spread_over, turn_ms }
 import ./model
 import ./motion { Gait, Move, Pose }
 import ./pictures { Picture, height, paint, seen_at, width }
-import ./spine { Spine, Vec2 }
+import ./spine { Spine }
 
 // The share of the paper's light that the drawing takes from each pixel, in a frame of the default
 // size that lies open at pages 2 and 3.

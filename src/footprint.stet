@@ -2,8 +2,8 @@
 // color, so ink counts for the area that it covers, however its shapes meet or overlap.
 import random
 import vectors { vec2 }
-import ./art { Point }
 import ./bounds { Bounds }
+import ./geometry { Vec2 }
 
 const side = 16
 const sample_count = side * side
@@ -48,12 +48,12 @@ fn place_of(share: F64) -> F64 {
 
 // `across` and `down` are the steps on the page to the next pixel in the row and in the column.
 // Nearby pixels should have different patterns.
-pub data Footprint { across: Point, down: Point, pattern: Pattern = 0 }
+pub data Footprint { across: Vec2, down: Vec2, pattern: Pattern = 0 }
 
 // The part of a page that a pixel sees. All of its samples are within `bounds`.
-pub type Window { pub readonly bounds: Bounds, middle: Point, pixel: Footprint, page: Point }
+pub type Window { pub readonly bounds: Bounds, middle: Vec2, pixel: Footprint, page: Vec2 }
 
-pub fn Window.new(point: Point, pixel: Footprint, page: Point) -> Window {
+pub fn Window.new(point: Vec2, pixel: Footprint, page: Vec2) -> Window {
   origin = vec2(0.0, 0.0)
   middle = point.max(origin).min(page)
   half = (pixel.across.abs() + pixel.down.abs()).scale(reach)

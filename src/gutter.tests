@@ -1,8 +1,8 @@
 // Two pages that lie open side by side have to meet, so that a spread is one picture.
 import vectors { vec2, vec3 }
 import ./book_file
-import ./curl { Vec3 }
 import ./film { Film }
+import ./geometry { Vec3 }
 import ./helpers { Instant, Weight, spread_over }
 import ./model { Triangle }
 import ./motion { Move }

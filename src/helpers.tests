@@ -4,10 +4,10 @@ import vectors { vec2 }
 import ./binding { Binding }
 import ./book { Book, Stiffness, Stock }
 import ./footprint { Footprint }
+import ./geometry { Vec2 }
 import ./layout { Layout }
 import ./motion { Gait, Move, Pose }
 import ./numbering { Numbering, Styles }
-import ./spine { Vec2 }
 
 pub table Format | width: F64 | height: F64 {
   novel          | 148.0      | 210.0

@@ -1,13 +1,14 @@
 // What's drawn where in the book.
 import shading { Rgb }
 import vectors { vec2 }
-import ./art { Mark, Point, Shape, reflect }
+import ./art { Mark, Shape, reflect }
 import ./binding { Binding, Face, PageRange, Spread }
+import ./geometry { Vec2 }
 import ./lettering
 import ./numbering { Numbering }
 
 // A # in the words stands for the page's number. `middle` is the middle of their baseline.
-pub type Figure = shape(Shape) | text(words: Text, middle: Point, height: F64)
+pub type Figure = shape(Shape) | text(words: Text, middle: Vec2, height: F64)
 
 pub data Item { figure: Figure, color: Rgb }
 
@@ -161,7 +162,7 @@ pub fn Layout.reaching(self, face: Face) -> List<Size> {
 
 // Where a drawing's top left corner is on a face that it reaches. Both halves of a spread get all
 // of its shapes, and each is cut off at its own edge.
-fn Target.origin_on(self, face: Face, page_width: F64) -> Point {
+fn Target.origin_on(self, face: Face, page_width: F64) -> Vec2 {
   is_right_half = self is :spread(spread) and face == spread.right
   vec2(if is_right_half { -page_width } else { 0.0 }, 0.0)
 }
@@ -210,7 +211,7 @@ fn Figure.reflected(self, page_width: F64) -> Figure {
 }
 
 // On a face with no number, words that ask for one are left out.
-pub fn Figure.shapes(self, origin: Point, number: Text?) -> List<Shape> {
+pub fn Figure.shapes(self, origin: Vec2, number: Text?) -> List<Shape> {
   match self {
     :shape(shape) => [shape.moved(origin)]
     :text(words, middle, height) => {

@@ -1,6 +1,7 @@
 // Capitals and digits as pen strokes, for titles and page numbers.
 import vectors { vec2 }
-import ./art { Point, Shape }
+import ./art { Shape }
+import ./geometry { Vec2 }
 
 // A glyph is drawn on a grid that's 6 wide and 8 high, with y running down to the baseline.
 const glyph_width = 6.0
@@ -61,7 +62,7 @@ table strokes(character: Char) -> Str? {
 pub fn has_glyph(character: Char) -> Bool { strokes(character.upper_ascii()) is not none }
 
 // `middle` is the middle of the baseline. Small letters are drawn as capitals.
-pub fn write(text: Str, middle: Point, height: F64) -> List<Shape> {
+pub fn write(text: Str, middle: Vec2, height: F64) -> List<Shape> {
   unit = height / glyph_height
   width = F64(text.char_count() - 1) * advance + glyph_width
   var shapes = List<Shape>(), corner = vec2(-width / 2.0, -glyph_height)

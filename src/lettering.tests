@@ -18,7 +18,7 @@ test "every glyph is made of whole strokes, and no two are the same" {
 
 const alphabet = "ABCDEFGHIJKLMNOPQRSTUVWXYZ0123456789.,-'!?"
 
-fn points_of(shapes: [Shape]) -> List<Point> {
+fn points_of(shapes: [Shape]) -> List<Vec2> {
   shapes.flat_map(shape => {
     :line(points, _) = shape else panic("letters are made of lines")
     points
@@ -28,7 +28,7 @@ fn points_of(shapes: [Shape]) -> List<Point> {
 test "letters run from left to right, evenly spaced about the middle" (picks: List<u8>) {
   letters = picks.map(pick => "{(alphabet + " ").char_list()[Int(pick) % 43]}")
   written = points_of(write(letters.join(""), vec2(70.0, 30.0), 16.0))
-  var alone = List<Point>(), x = 70.0 - 16.8 * F64(letters.size - 1) / 2.0
+  var alone = List<Vec2>(), x = 70.0 - 16.8 * F64(letters.size - 1) / 2.0
   for letter in letters {
     alone.append(points_of(write(letter, vec2(x, 30.0), 16.0)))
     x += 16.8

@@ -2,11 +2,11 @@
 import vectors { vec3 }
 import ./book { Book }
 import ./book_file
+import ./geometry { Vec2 }
 import ./helpers { turn_ms }
 import ./model { board }
 import ./motion { Move, Pose }
 import ./pictures { camera_for, paint, seen_at }
-import ./spine { Vec2 }
 
 fn red_at(book: Book, pose: Pose, point: Vec2) -> Int { paint(book, pose).under(point).red }
 

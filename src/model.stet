@@ -3,9 +3,10 @@ import math { pi }
 import vectors { vec2, vec3 }
 import ./binding { Side }
 import ./book { Stock }
-import ./curl { Leaf, Vec3 }
+import ./curl { Leaf }
+import ./geometry { Vec2, Vec3 }
 import ./motion { Pose }
-import ./spine { Root, Spine, Vec2, forward, overhang, upward }
+import ./spine { Root, Spine, forward, overhang, upward }
 
 // The thickness of a cover. The table lies this far below 0.
 pub const board = 2.5

@@ -4,9 +4,10 @@ import vectors { vec2 }
 import ./book { Book }
 import ./camera { Camera }
 import ./curl { Leaf }
+import ./geometry { Vec2 }
 import ./motion { Pose }
 import ./render { Pixels }
-import ./spine { Spine, Vec2 }
+import ./spine { Spine }
 
 // Most tests paint at this size, where a pixel is about 3 mm of a flat page.
 pub const width = 120

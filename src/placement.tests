@@ -5,10 +5,11 @@ import ./book { Book, Stock }
 import ./book_file
 import ./camera { Camera }
 import ./curl { Leaf }
+import ./geometry { Vec2 }
 import ./helpers { turn_ms }
 import ./motion { Move, Pose }
 import ./pictures { Picture, height, paint, seen_at, width }
-import ./spine { Spine, Vec2 }
+import ./spine { Spine }
 
 // The inks are pure, so that no light can turn one into another.
 table Ink | hex: Str  | channels: (Bool, Bool, Bool) {

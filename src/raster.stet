@@ -1,5 +1,5 @@
 // Finds the nearest triangle at each point of a grid.
-import ./curl { Vec3 }
+import ./geometry { Vec3 }
 
 // A triangle as it's seen, with its corners from top to bottom. A larger z is nearer.
 pub type Facet { top: Vec3, middle: Vec3, bottom: Vec3 }

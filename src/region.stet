@@ -1,11 +1,11 @@
 // The part of a page that a shape, or one stretch of a line, covers.
 import vectors { vec2 }
-import ./art { Point, Points }
 import ./bounds { Bounds, Run, Tree }
 import ./footprint { Mask, Samples }
+import ./geometry { Points, Vec2 }
 
 // All that's at least `inner` from a segment, and less than `outer`. A disc's segment is a point.
-pub data Stroke { start: Point, end: Point, inner: F64 = 0.0, outer: F64 }
+pub data Stroke { start: Vec2, end: Vec2, inner: F64 = 0.0, outer: F64 }
 
 // `edges` has the bounds of the edge from each corner to the next.
 pub type Outline { corners: Points, edges: Tree }
@@ -102,9 +102,9 @@ inline fn Stroke.distance_squared(self, x: F64, y: F64) -> F64 {
 }
 
 // A point is inside a polygon if an odd number of the edges are to the right of it.
-data Edge { top: Point, bottom: Point }
+data Edge { top: Vec2, bottom: Vec2 }
 
-fn Edge.new(a: Point, b: Point) -> Edge {
+fn Edge.new(a: Vec2, b: Vec2) -> Edge {
   if a.y < b.y { Edge { top: a, bottom: b } } else { Edge { top: b, bottom: a } }
 }
 

@@ -7,12 +7,12 @@ import ./binding { Face, Side }
 import ./book { Book }
 import ./camera { Camera }
 import ./footprint { Footprint, pattern_count }
+import ./geometry { Vec2 }
 import ./light
 import ./model { Triangle, artwork_point, board }
 import ./motion { Pose }
 import ./raster { Band, Facet }
 import ./shadow { ShadowMap }
-import ./spine { Vec2 }
 import ./surface { Hit }
 
 pub type Pixels = Int where 16 <= it <= 8192

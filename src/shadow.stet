@@ -2,10 +2,10 @@
 // around it that's nearer to the lamp. The further off that is, the wider the shadow's edge.
 import math { pi, tau }
 import vectors { vec2, vec3 }
-import ./curl { Vec3 }
+import ./geometry { Vec2, Vec3 }
 import ./model { Triangle }
 import ./raster { Band, Facet }
-import ./spine { Vec2, forward }
+import ./spine { forward }
 
 pub const toward_lamp: Vec3 = vec3(-0.5, -0.22, 0.84).normalize_or_zero()
 const across: Vec3 = vec3(0.0, 1.0, 0.0).cross(toward_lamp).normalize_or_zero()

@@ -12,9 +12,8 @@
 import math { pi }
 import vectors { vec2 }
 import ./book { Stock }
+import ./geometry { Vec2 }
 import ./motion { Pose }
-
-pub type Vec2 = vectors.Vec2<F64>
 
 // How far the covers stand out beyond the pages.
 pub const overhang = 3.0

@@ -3,10 +3,9 @@ import shading { Rgb, noise, srgb }
 import ./art { Artwork }
 import ./binding { Face, Side }
 import ./book { Book, Stock }
-import ./curl { Vec3 }
 import ./footprint { Footprint }
+import ./geometry { Vec2, Vec3 }
 import ./model { Finish, artwork_point }
-import ./spine { Vec2 }
 
 const dark_oak = srgb(0x7a5a3e)
 const light_oak = srgb(0xa5815a)
