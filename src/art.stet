@@ -36,8 +36,8 @@ pub fn Artwork.new(size: Vec2, ground: Rgb, marks: [Mark]) -> Artwork {
 }
 
 // The mean color of the page over the pixel that's centered on this point.
-pub fn Artwork.color_at(self, point: Vec2, pixel: Footprint) -> Rgb {
-  window = Window(point, pixel, @size)
+pub fn Artwork.color_at(self, point: Vec2, footprint: Footprint) -> Rgb {
+  window = Window(point, footprint, @size)
 
   // Most pixels are all of one color. Only the patches above the last that fills one need samples.
   var base = -1, partial = List<Size>()

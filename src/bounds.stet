@@ -51,26 +51,26 @@ pub fn Tree.new(take boxes: List<Bounds>) -> Tree {
   Tree { levels }
 }
 
-// Either one box that's near a window, or any number that all lie to the same side of it.
+// Either one box that's near the query, or any number that all lie to the same side of it.
 pub data Run { first: Int, end: Int, is_near: Bool }
 
 // The next box to try is number `at` of its level, and is around `span` of the first level's.
-pub type Runs { tree: read Tree, window: Bounds, level: Int, at: Int = 0, span: Int }
+pub type Runs { tree: read Tree, query: Bounds, level: Int, at: Int = 0, span: Int }
 
-// Goes through all the boxes in order.
-pub inline fn Tree.runs(self, window: Bounds) -> Runs {
+// Goes through all the boxes in order, to find those that are near the query.
+pub inline fn Tree.runs(self, query: Bounds) -> Runs {
   level = @levels.size - 1
-  Runs { tree: self, window, level, span: branches.pow(level) }
+  Runs { tree: self, query, level, span: branches.pow(level) }
 }
 
 pub Runs is Iterator {
   inline fn next(edit self) -> Run? {
     levels = @tree.levels
     if @at * @span >= levels[0].size { return none }
-    var is_near = levels[@level][@at].touches(@window)
+    var is_near = levels[@level][@at].touches(@query)
     while is_near and @level > 0 {
       (@level, @at, @span) = (@level - 1, @at * branches, @span / branches)
-      is_near = levels[@level][@at].touches(@window)
+      is_near = levels[@level][@at].touches(@query)
     }
 
     run = Run { first: @at * @span, end: min((@at + 1) * @span, levels[0].size), is_near }

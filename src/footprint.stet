@@ -51,20 +51,20 @@ fn place_of(share: F64) -> F64 {
 pub data Footprint { across: Vec2, down: Vec2, pattern: Pattern = 0 }
 
 // The part of a page that a pixel sees. All of its samples are within `bounds`.
-pub type Window { pub readonly bounds: Bounds, middle: Vec2, pixel: Footprint, page: Vec2 }
+pub type Window { pub readonly bounds: Bounds, middle: Vec2, footprint: Footprint, page: Vec2 }
 
-pub fn Window.new(point: Vec2, pixel: Footprint, page: Vec2) -> Window {
+pub fn Window.new(point: Vec2, footprint: Footprint, page: Vec2) -> Window {
   origin = vec2(0.0, 0.0)
   middle = point.max(origin).min(page)
-  half = (pixel.across.abs() + pixel.down.abs()).scale(reach)
+  half = (footprint.across.abs() + footprint.down.abs()).scale(reach)
   bounds = Bounds { low: (middle - half).max(origin), high: (middle + half).min(page) }
-  Window { bounds, middle, pixel, page }
+  Window { bounds, middle, footprint, page }
 }
 
 pub simd fn Window.samples(self) -> Samples {
   var xs = [0.0; sample_count], ys = [0.0; sample_count]
-  (across, down) = (@pixel.across, @pixel.down)
-  pattern = patterns[@pixel.pattern]
+  (across, down) = (@footprint.across, @footprint.down)
+  pattern = patterns[@footprint.pattern]
   for i in 0..sample_count {
     xs[i] = @middle.x + across.x * pattern.xs[i] + down.x * pattern.ys[i]
     ys[i] = @middle.y + across.y * pattern.xs[i] + down.y * pattern.ys[i]

@@ -43,7 +43,7 @@ test "all the sheets in sight meet along one line, on any paper and at any momen
 }
 
 // Every opening is a blue spread, on red paper in green cloth. The pages are small, so that a sheet
-// is several pixels thick. The picture's width is odd, so that a sample can fall on the very seam.
+// is several pixels thick. The picture's width is odd, so that a subpixel can lie on the very seam.
 fn expect_blue_gutter(sheets: Int, thickness: F64, from: Int, goal: Int, percent: Int) {
   spreads = List.filled_by(sheets, i => "{2 * i + 1}") + ["inside-back"]
   book = book_file.parse("""

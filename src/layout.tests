@@ -160,12 +160,12 @@ test "a facing shape's ink is as far from the gutter on both hands" (
   format: Format,
   start: u8,
   reach: u8,
-  blur: u8,
+  pixel_size: u8,
 ) {
   (wide, high) = (format.width, format.height)
   (x, size) = (wide * (F64(start) - 27.3) / 200.0, wide * F64(reach) / 250.0)
   y = high / 2.0
-  pixel = square(wide * F64(Int(blur) + 1) / 5000.0)
+  pixel = square(wide * F64(Int(pixel_size) + 1) / 5000.0)
   mirrored = Footprint { ..pixel, across: -pixel.across }
   for shape in [
     "rect #000000 {x} {y - 1.0} {size} 3",

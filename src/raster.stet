@@ -1,4 +1,4 @@
-// Finds the nearest triangle at each point of a grid.
+// Finds the nearest triangle in each cell of a grid.
 import ./geometry { Vec3 }
 
 // A triangle as it's seen, with its corners from top to bottom. A larger z is nearer.
@@ -12,7 +12,7 @@ pub fn Facet.new(a: Vec3, b: Vec3, c: Vec3) -> Facet {
   Facet { top, middle, bottom }
 }
 
-// Some rows of samples. The sample in a column and a row is taken at the middle of that square.
+// Some rows of cells. Each belongs to the facet that's nearest at its middle.
 pub type Band { width: Size, rows: Size, nearness: List<F64>, owners: List<i32> }
 
 const nobody: i32 = -1
@@ -42,7 +42,7 @@ pub fn Band.owner(self, column: Int, row: Int) -> Int? {
 // This is minus infinity where there's no facet.
 pub fn Band.nearness_at(self, column: Int, row: Int) -> F64 { @nearness[row * @width + column] }
 
-fn first_sample_from(position: F64, low: Int, high: Int) -> Int {
+fn first_cell_from(position: F64, low: Int, high: Int) -> Int {
   require low <= high
 
   (position - 0.5).ceil().to_int_clamped(low, high)
@@ -55,8 +55,8 @@ fn crossing(upper: Vec3, lower: Vec3, y: F64) -> Vec3 {
 
 fn Band.draw(edit self, facet: Facet, owner: i32, first_row: Int) {
   Facet { top, middle, bottom } = facet
-  start_row = first_sample_from(top.y, first_row, first_row + @rows)
-  end_row = first_sample_from(bottom.y, first_row, first_row + @rows)
+  start_row = first_cell_from(top.y, first_row, first_row + @rows)
+  end_row = first_cell_from(bottom.y, first_row, first_row + @rows)
   for row in start_row..end_row {
     y = F64(row) + 0.5
     long = crossing(top, bottom, y)
@@ -64,7 +64,7 @@ fn Band.draw(edit self, facet: Facet, owner: i32, first_row: Int) {
     (left, right) = if long.x < short.x { (long, short) } else { (short, long) }
     slope = (right.z - left.z) / (right.x - left.x)
     offset = (row - first_row) * @width
-    for column in first_sample_from(left.x, 0, @width)..first_sample_from(right.x, 0, @width) {
+    for column in first_cell_from(left.x, 0, @width)..first_cell_from(right.x, 0, @width) {
       nearness = left.z + slope * (F64(column) + 0.5 - left.x)
       if nearness > @nearness[offset + column] {
         @nearness[offset + column] = nearness

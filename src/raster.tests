@@ -13,7 +13,7 @@ test "the nearer facet wins, where two cut through each other" {
   expect picture(Band([level, rising], 7, 2, 2)) == ["0001111", "000...."]
 }
 
-test "facets that share edges cover each sample exactly once" (x: u8, y: u8) {
+test "facets that share edges cover each cell exactly once" (x: u8, y: u8) {
   hub = vec3(F64(x % 33) / 4.0, F64(y % 33) / 4.0, 0.0)
   rim = [vec3(-1.5, -1.5, 0.0), vec3(9.5, -1.5, 0.0), vec3(9.5, 9.5, 0.0), vec3(-1.5, 9.5, 0.0)]
   bands = List.filled_by(4, i => Band([Facet(hub, rim[i], rim[(i + 1) % 4])], 8, 0, 8))

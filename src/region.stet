@@ -42,25 +42,25 @@ pub fn Region.boxes(self) -> List<Bounds> {
   }
 }
 
-// How much of the window it covers. This may say :partly when it's unsure.
-pub fn Region.overlap(self, window: Bounds) -> Overlap {
+// How much of the box it covers. This may say :partly when it's unsure.
+pub fn Region.overlap(self, box: Bounds) -> Overlap {
   match self {
     :stroke(stroke) => {
-      distance = stroke.distance_squared(window.middle().x, window.middle().y).sqrt()
-      reach = (window.high - window.low).length() / 2.0
+      distance = stroke.distance_squared(box.middle().x, box.middle().y).sqrt()
+      reach = (box.high - box.low).length() / 2.0
       (nearest, furthest) = (max(distance - reach, 0.0), distance + reach)
       if nearest >= stroke.outer or furthest < stroke.inner { return :apart }
       if stroke.inner <= nearest and furthest < stroke.outer { :wholly } else { :partly }
     }
     :rect(rect) => {
-      if rect.holds(window) { :wholly } else if rect.touches(window) { :partly } else { :apart }
+      if rect.holds(box) { :wholly } else if rect.touches(box) { :partly } else { :apart }
     }
     :polygon(outline) => {
       var is_inside = false
-      for run in outline.edges.runs(window) {
+      for run in outline.edges.runs(box) {
         edge = outline.shortcut(run)
-        if run.is_near and edge.cuts(window) { return :partly }
-        is_inside = is_inside != edge.is_right_of(window.middle().x, window.middle().y)
+        if run.is_near and edge.cuts(box) { return :partly }
+        is_inside = is_inside != edge.is_right_of(box.middle().x, box.middle().y)
       }
 
       if is_inside { :wholly } else { :apart }
@@ -68,9 +68,9 @@ pub fn Region.overlap(self, window: Bounds) -> Overlap {
   }
 }
 
-// The samples that it covers, all of which are in the window. A point on the edge between two
+// The samples that it covers, all of which are in the box. A point on the edge between two
 // rectangles or polygons belongs to just one of them.
-pub simd fn Region.mask(self, samples: Samples, window: Bounds) -> Mask {
+pub simd fn Region.mask(self, samples: Samples, box: Bounds) -> Mask {
   match self {
     :stroke(stroke) => {
       (least, most) = (stroke.inner * stroke.inner, stroke.outer * stroke.outer)
@@ -84,8 +84,8 @@ pub simd fn Region.mask(self, samples: Samples, window: Bounds) -> Mask {
     }
     :polygon(outline) => {
       var inside = Mask.filled(false)
-      for run in outline.edges.runs(window) {
-        inside.toggle(outline.shortcut(run).left_of(samples, window))
+      for run in outline.edges.runs(box) {
+        inside.toggle(outline.shortcut(run).left_of(samples, box))
       }
 
       inside
@@ -108,8 +108,8 @@ fn Edge.new(a: Vec2, b: Vec2) -> Edge {
   if a.y < b.y { Edge { top: a, bottom: b } } else { Edge { top: b, bottom: a } }
 }
 
-// One edge from the start of a run of edges to its end. If the run stays to one side of a window,
-// putting this in its place changes nothing within that window.
+// One edge from the start of a run of edges to its end. If the run stays to one side of a box,
+// putting this in its place changes nothing within that box.
 fn Outline.shortcut(self, run: Run) -> Edge {
   Edge(@corners[run.first], @corners[if run.end == @corners.size { 0 } else { run.end }])
 }
@@ -118,15 +118,15 @@ inline fn Edge.is_right_of(self, x: F64, y: F64) -> Bool {
   (@top.y <= y) & (y < @bottom.y) & ((@bottom - @top).cross(vec2(x, y) - @top) > 0.0)
 }
 
-fn Edge.cuts(self, window: Bounds) -> Bool {
-  (along, half) = (@bottom - @top, (window.high - window.low).scale(0.5))
-  Bounds { low: @top.min(@bottom), high: @top.max(@bottom) }.touches(window)
-    and along.cross(window.middle() - @top).abs() <= along.x.abs() * half.y + along.y * half.x
+fn Edge.cuts(self, box: Bounds) -> Bool {
+  (along, half) = (@bottom - @top, (box.high - box.low).scale(0.5))
+  Bounds { low: @top.min(@bottom), high: @top.max(@bottom) }.touches(box)
+    and along.cross(box.middle() - @top).abs() <= along.x.abs() * half.y + along.y * half.x
 }
 
 // The samples that are to the left of it.
-inline fn Edge.left_of(self, samples: Samples, window: Bounds) -> Mask {
-  ends_beside = [@top.y, @bottom.y].any(y => window.low.y <= y <= window.high.y)
-  if ends_beside or @cuts(window) { return samples.select((x, y) => @is_right_of(x, y)) }
-  Mask.filled(@is_right_of(window.middle().x, window.middle().y))
+inline fn Edge.left_of(self, samples: Samples, box: Bounds) -> Mask {
+  ends_beside = [@top.y, @bottom.y].any(y => box.low.y <= y <= box.high.y)
+  if ends_beside or @cuts(box) { return samples.select((x, y) => @is_right_of(x, y)) }
+  Mask.filled(@is_right_of(box.middle().x, box.middle().y))
 }

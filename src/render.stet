@@ -17,9 +17,10 @@ import ./surface { Hit }
 
 pub type Pixels = Int where 16 <= it <= 8192
 
-// Each pixel has this many samples each way. The middle one comes first in the order of shading.
+// To find which surfaces a pixel sees, it's divided into this many subpixels each way. The middle
+// one comes first in the order of shading.
 const fineness = 3
-const sample_order = [4, 1, 3, 5, 7, 0, 2, 6, 8]
+const subpixel_order = [4, 1, 3, 5, 7, 0, 2, 6, 8]
 
 // A step for measuring, in pixels. A whole one could leave a surface that's seen nearly edge on.
 const nudge = 0.001
@@ -89,9 +90,9 @@ fn Stage.paint_rows(self, facets: [Facet], width: Size, top: Size, rows: Size) -
   for row in 0..rows {
     for column in 0..width {
       var owners: [Int?; 9] = [none; 9]
-      for i, sample in sample_order {
+      for i, subpixel in subpixel_order {
         owners[i] =
-          band.owner(column * fineness + sample % fineness, row * fineness + sample / fineness)
+          band.owner(column * fineness + subpixel % fineness, row * fineness + subpixel / fineness)
       }
 
       color = @pixel_color(vec2(F64(column), F64(top + row)), owners).to_srgb()
@@ -104,10 +105,10 @@ fn Stage.paint_rows(self, facets: [Facet], width: Size, top: Size, rows: Size) -
   bytes
 }
 
-// Shades each surface in the pixel once, and weighs it by how many of the samples it has.
+// Shades each surface in the pixel once, and weighs it by how many of the subpixels it has.
 fn Stage.pixel_color(self, pixel: Vec2, owners: [Int?; 9]) -> Rgb {
   var total = shading.black, is_counted = [false; 9]
-  for first, sample in sample_order {
+  for first, subpixel in subpixel_order {
     if is_counted[first] { continue }
     var count = 1
     for other in first + 1..owners.size {
@@ -117,7 +118,7 @@ fn Stage.pixel_color(self, pixel: Vec2, owners: [Int?; 9]) -> Rgb {
       }
     }
 
-    within = vec2(F64(sample % fineness) + 0.5, F64(sample / fineness) + 0.5)
+    within = vec2(F64(subpixel % fineness) + 0.5, F64(subpixel / fineness) + 0.5)
     color = @shade(pixel + within.scale(1.0 / F64(fineness)), owners[first])
     total += color.map(level => level * F32(count) / F32(owners.size))
   }
@@ -193,8 +194,8 @@ fn Stage.hit(self, pixel: Vec2, index: Int) -> Hit {
     position: @camera.eye + ray.scale(depth),
     normal: if is_seen_from_behind { -normal } else { normal },
     place,
-    blur: @camera.pixel_size_at(depth) / max(normal.dot(ray).abs(), 0.02).sqrt(),
-    pixel: Footprint {
+    finest_detail: @camera.pixel_size_at(depth) / max(normal.dot(ray).abs(), 0.02).sqrt(),
+    footprint: Footprint {
       across: across.scale(1.0 / nudge),
       down: down.scale(1.0 / nudge),
       pattern: pattern.to_int_clamped(0, pattern_count - 1),

@@ -10,16 +10,15 @@ import ./model { Finish, artwork_point }
 const dark_oak = srgb(0x7a5a3e)
 const light_oak = srgb(0xa5815a)
 
-// What the eye finds at one pixel. `normal` is on the eye's side. A pixel covers a long, thin patch
-// of a slanting surface, and `blur` is the side of an equal square.
+// What the eye finds at one pixel. `normal` is on the eye's side.
 pub data Hit {
   finish: Finish,
   side: Side,
   position: Vec3,
   normal: Vec3,
   place: Vec2,
-  blur: F64,
-  pixel: Footprint,  // This is measured on the artwork.
+  footprint: Footprint,  // What the pixel sees of the artwork, where there is any.
+  finest_detail: F64,    // The narrowest rim or streak that the picture can show here.
 }
 
 // `artwork` has every face that's turned toward the eye.
@@ -27,12 +26,13 @@ pub fn color(book: Book, artwork: Map<Face, Frozen<Artwork>>, hit: Hit) -> Rgb {
   match hit.finish {
     :cloth => book.cloth
     :edges => {
-      shade = 0.84 + streaks(hit.place.x, hit.blur / book.stock.thickness)
+      shade = 0.84 + streaks(hit.place.x, hit.finest_detail / book.stock.thickness)
       book.paper.map(level => level * F32(shade))
     }
     :print(leaf) | :lining(leaf) => {
       face = book.binding.face(leaf, hit.side)
-      printed = artwork[face].color_at(artwork_point(hit.place, hit.side, book.stock), hit.pixel)
+      printed =
+        artwork[face].color_at(artwork_point(hit.place, hit.side, book.stock), hit.footprint)
       if book.binding.is_cover(leaf) { return printed }
       printed.map(level => level * F32(rim_shade(hit, book.stock)))
     }
@@ -42,7 +42,7 @@ pub fn color(book: Book, artwork: Map<Face, Frozen<Artwork>>, hit: Hit) -> Rgb {
 // A sheet has no thickness of its own, so a darker rim sets it off from the sheet behind.
 fn rim_shade(hit: Hit, stock: Stock) -> F64 {
   to_edge = min(stock.width - hit.place.x, min(hit.place.y, stock.height - hit.place.y))
-  1.0 - 0.35 * max(1.0 - to_edge / (1.6 * hit.blur), 0.0)
+  1.0 - 0.35 * max(1.0 - to_edge / (1.6 * hit.finest_detail), 0.0)
 }
 
 // Sheets lie a little unevenly, singly and in bunches. A streak fades out as it gets too fine for
