@@ -17,6 +17,12 @@ pub data Stock {
   stiffness: Stiffness = 4,
 }
 
+// Every book has the same covers. This is how thick they are, so the table lies this far below 0.
+pub const board = 2.5
+
+// How far the covers stand out beyond the pages.
+pub const overhang = 3.0
+
 // A sheet's thickness isn't rounded, so it has places for every digit that its float prints.
 type SheetThickness = Decimal(18)
 pub type Millimeters = Decimal(3)

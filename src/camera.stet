@@ -1,11 +1,10 @@
 // Looks at the book from a reader's chair.
 import math { pi }
 import vectors { vec2, vec3 }
-import ./book { Stock }
+import ./book { Stock, board, overhang }
 import ./geometry { Vec2, Vec3 }
-import ./model { board }
 import ./motion { Pose }
-import ./spine { Spine, overhang, progress }
+import ./spine { Spine, progress }
 
 const elevation = F64(65).to_radians()
 const ahead: Vec3 = vec3(0.0, elevation.cos(), -elevation.sin())

@@ -1,10 +1,9 @@
 // Shading and shadows, in the finished pixels.
 import vectors { vec3 }
-import ./book { Book }
+import ./book { Book, board }
 import ./book_file
 import ./geometry { Vec2 }
 import ./helpers { turn_ms }
-import ./model { board }
 import ./motion { Move, Pose }
 import ./pictures { camera_for, paint, seen_at }
 

@@ -1,24 +1,20 @@
 // Builds the whole book out of triangles, for one pose.
-import math { pi }
 import vectors { vec2, vec3 }
 import ./binding { Side }
-import ./book { Stock }
+import ./book { Stock, overhang }
+import ./casing { Cloth, Cover }
 import ./curl { Leaf }
 import ./geometry { Vec2, Vec3 }
 import ./motion { Pose }
-import ./spine { Root, Spine, forward, overhang, upward }
+import ./spine { Spine, forward }
 
-// The thickness of a cover. The table lies this far below 0.
-pub const board = 2.5
-
-// A cover's artwork, and the seam, stand this far off the cloth, so that it can't show through.
-const glue = 0.02
+// A lining is this much of the inner edge of its cover's artwork, drawn out across the spine.
+const lining_strip = 0.02
 
 const cone_columns = 32
 const cone_rows = 16
 const stack_layers = 4
 const spiral_layers = 16
-const joint_facets = 6
 
 pub type Finish = print(leaf: Int) | lining(cover: Int) | edges | cloth
 
@@ -173,58 +169,31 @@ fn Builder.add_lining(edit self, cover: Int, seat: F64) {
   @add_grid(:lining(cover), 1, 1, (column, row) => Corner {
     position: in_space(ends[1 - column], height * F64(row)),
     normal,
-    place: vec2(glue * F64(column), height * F64(row)),
+    place: vec2(lining_strip * F64(column), height * F64(row)),
   })
 }
 
 // Adds the two covers, and the cloth back that joins them.
 fn Builder.add_case(edit self) {
-  front = @add_cover(0, 1.0)
-  back = @add_cover(@pose.binding.leaves() - 1, -1.0)
-  outward = @spine.tilt + pi
-  sunk = forward(outward).scale(glue)
-  outline = [@spine.left_hinge + sunk]
-    + joint(@spine.left_hinge, front + pi / 2.0, outward)
-    + joint(@spine.right_hinge, outward, back + 1.5 * pi)
-    + [@spine.right_hinge + sunk]
-  @add_cloth(outline, @spine.left_hinge.mix(@spine.right_hinge, 0.5) + sunk)
+  front = @add_cover(0, outside: :recto)
+  back = @add_cover(@pose.binding.leaves() - 1, outside: :verso)
+  @add_cloth(casing.cloth_back(@spine, front, back))
 }
 
-// `outside` is 1 if the recto is the outside, and otherwise -1. Returns the cover's heading.
-fn Builder.add_cover(edit self, number: Int, outside: F64) -> F64 {
+fn Builder.add_cover(edit self, number: Int, outside: Side) -> Cover {
   leaf = @leaf(number)
-
-  // A board that slopes down from its hinge is beveled, or its end would come through the spine.
-  // Its outside, which then faces the table, moves along by as much.
-  bevel = max((leaf.root.end - @spine.tilt).abs() - pi, 0.0).tan()
-  outward = upward(leaf.root.end).scale(outside)
-  through = outward + forward(leaf.root.end).scale(bevel)
-  for depth in [0.0, board] {
-    @add_print(number, leaf, [0.0, @stock.width], 1, through.scale(depth))
+  cover = Cover(leaf.root, outside, @spine)
+  for shift in [vec2(0.0, 0.0), cover.to_outside()] {
+    @add_print(number, leaf, [0.0, @stock.width], 1, shift)
   }
 
-  tip = @stock.width + overhang
-  outline = [
-    (2.0 * glue * bevel, glue),
-    (tip, glue),
-    (tip, board - glue),
-    (board * bevel, board - glue),
-  ].map(((out, depth)) => leaf.root.point_at(out) + outward.scale(depth))
-
-  @add_cloth(outline, outline[0])
-  leaf.root.end
+  @add_cloth(cover.cloth(@stock.width))
+  cover
 }
 
-// The cloth is rounded where it goes around a hinge, and mitered where it's folded into one.
-fn joint(hinge: Vec2, from: F64, to: F64) -> List<Vec2> {
-  if to <= from { return [hinge + forward((from + to) / 2.0).scale(board)] }
-  List.filled_by(joint_facets + 1, i => {
-    hinge + forward(from + (to - from) * F64(i) / F64(joint_facets)).scale(board)
-  })
-}
-
-// Draws an outline out from the foot to the head. All of it has to be in sight of `center`.
-fn Builder.add_cloth(edit self, outline: [Vec2], center: Vec2) {
+// Draws the section out from the foot to the head, and closes both ends.
+fn Builder.add_cloth(edit self, cloth: Cloth) {
+  Cloth { outline, center } = cloth
   ends = [-overhang, @stock.height + overhang]
   place = vec2(0.0, 0.0)
   for i, a in outline {

@@ -1,4 +1,6 @@
+import math { pi }
 import ./binding { Binding }
+import ./book { board }
 import ./helpers { Instant, Segment, cross_each_other }
 import ./motion { Move }
 import ./spine { progress }

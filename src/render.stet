@@ -4,12 +4,12 @@ import shading { Rgb }
 import vectors { vec2, vec3 }
 import ./art { Artwork }
 import ./binding { Face, Side }
-import ./book { Book }
+import ./book { Book, board }
 import ./camera { Camera }
 import ./footprint { Footprint, pattern_count }
 import ./geometry { Vec2 }
 import ./light
-import ./model { Triangle, artwork_point, board }
+import ./model { Triangle, artwork_point }
 import ./motion { Pose }
 import ./raster { Band, Facet }
 import ./shadow { ShadowMap }

@@ -11,12 +11,9 @@
 // A heading is an angle in this view: 0 points to the right, and pi to the left.
 import math { pi }
 import vectors { vec2 }
-import ./book { Stock }
+import ./book { Stock, overhang }
 import ./geometry { Vec2 }
 import ./motion { Pose }
-
-// How far the covers stand out beyond the pages.
-pub const overhang = 3.0
 
 // How much a sheet's root widens, as a share of its radius, for each radian that it lifts.
 const loosening = 0.05
