@@ -11,16 +11,29 @@ import ./spine { Spine, forward }
 // A lining is this much of the inner edge of its cover's artwork, drawn out across the spine.
 const lining_strip = 0.02
 
+const min_arc_columns = 8
 const cone_columns = 32
 const cone_rows = 16
 const stack_layers = 4
 const spiral_layers = 16
 
-pub type Finish = print(leaf: Int) | lining(cover: Int) | edges | cloth
+// What a triangle is part of.
+pub type Finish =
+  | print(leaf: Int)    // a sheet, or the artwork on one side of a cover
+  | lining(cover: Int)  // the spine, between a cover with no sheets on it and the seam
+  | edges               // the cut edges of a stack
+  | cloth
 
-// On print, `place` is measured along the paper from the spine, and up from the foot. On edges, its
-// x counts the sheets from the back of the book.
-pub data Corner { position: Vec3, normal: Vec3, place: Vec2 }
+pub data Corner {
+  position: Vec3,
+  normal: Vec3,
+
+  // On print or a lining, where it is on the leaf: out from the spine, and up from the foot.
+  place: Vec2 = vec2(0.0, 0.0),
+
+  // On edges, how many sheets lie between it and the back cover.
+  sheets_from_back: F64 = 0.0,
+}
 
 // On print, the corners run counterclockwise as seen from the recto.
 pub data Triangle { corners: [Corner; 3], finish: Finish }
@@ -92,10 +105,15 @@ fn Builder.add_grid(
   }
 }
 
+// A thin book needs just enough columns for its roots to look round. In a thick one, a flat facet
+// also mustn't dip into the sheet below. The dip grows with the arc's radius, and so with the count
+// of sheets, but it shrinks with the square of the count of columns.
+fn Builder.arc_columns(self) -> Int { min_arc_columns + @pose.binding.sheets().isqrt() }
+
 // The distances from the spine at which paper is divided: finely as far as `arc`, and then into
 // `beyond` more columns.
 fn Builder.stations(self, arc: F64, beyond: Int) -> List<F64> {
-  on_arc = 8 + @pose.binding.sheets().isqrt()
+  on_arc = @arc_columns()
   end = min(arc, @stock.width)
   List.filled_by(on_arc, i => end * F64(i) / F64(on_arc))
     + List.filled_by(beyond + 1, i => end + (@stock.width - end) * F64(i) / F64(beyond))
@@ -148,7 +166,7 @@ fn Builder.add_stack(edit self, bottom: F64, heading: F64) {
     @add_grid(:edges, last, rows, (column, layer) => Corner {
       position: in_space(layers[layer][column], y),
       normal: vec3(0.0, facing, 0.0),
-      place: vec2(levels[layer], 0.0),
+      sheets_from_back: levels[layer],
     })
   }
 
@@ -156,7 +174,7 @@ fn Builder.add_stack(edit self, bottom: F64, heading: F64) {
   @add_grid(:edges, 1, rows, (end, layer) => Corner {
     position: in_space(layers[layer][last], height * F64(end)),
     normal: in_space(slope, 0.0),
-    place: vec2(levels[layer], 0.0),
+    sheets_from_back: levels[layer],
   })
 }
 
@@ -195,18 +213,16 @@ fn Builder.add_cover(edit self, number: Int, outside: Side) -> Cover {
 fn Builder.add_cloth(edit self, cloth: Cloth) {
   Cloth { outline, center } = cloth
   ends = [-overhang, @stock.height + overhang]
-  place = vec2(0.0, 0.0)
   for i, a in outline {
     b = outline[(i + 1) % outline.size]
     normal = in_space((b - a).perpendicular().normalize_or_zero(), 0.0)
     @add_grid(:cloth, 1, 1, (column, row) => Corner {
       position: in_space([a, b][column], ends[row]),
       normal,
-      place,
     })
 
     for y in ends {
-      hub = Corner { position: in_space(center, y), normal: vec3(0.0, 1.0, 0.0), place }
+      hub = Corner { position: in_space(center, y), normal: vec3(0.0, 1.0, 0.0) }
       start = Corner { ..hub, position: in_space(a, y) }
       end = Corner { ..hub, position: in_space(b, y) }
       @triangles.push(Triangle { corners: [hub, start, end], finish: :cloth })

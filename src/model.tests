@@ -92,8 +92,8 @@ fn expect_full_stacks(pose: Pose, stock: Stock) {
   edges = build(pose, stock).filter(triangle => triangle.finish is :edges)
   turned = sheets_turned(pose)
   unturned = F64(sheets) - turned
-  left = edges.filter(triangle => triangle.corners[0].place.x > unturned)
-  right = edges.filter(triangle => triangle.corners[0].place.x <= unturned)
+  left = edges.filter(triangle => triangle.corners[0].sheets_from_back > unturned)
+  right = edges.filter(triangle => triangle.corners[0].sheets_from_back <= unturned)
   for (stack, count, depth, cover, top) in [
     (left, on_left, turned, 0, on_left),
     (right, on_right, unturned, sheets + 1, sheets + 1 - on_right),

@@ -194,6 +194,9 @@ fn Stage.hit(self, pixel: Vec2, index: Int) -> Hit {
     position: @camera.eye + ray.scale(depth),
     normal: if is_seen_from_behind { -normal } else { normal },
     place,
+    sheets_from_back: a.sheets_from_back
+      + (b.sheets_from_back - a.sheets_from_back) * b_share
+      + (c.sheets_from_back - a.sheets_from_back) * c_share,
     finest_detail: @camera.pixel_size_at(depth) / max(normal.dot(ray).abs(), 0.02).sqrt(),
     footprint: Footprint {
       across: across.scale(1.0 / nudge),

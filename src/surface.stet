@@ -10,13 +10,15 @@ import ./model { Finish, artwork_point }
 const dark_oak = srgb(0x7a5a3e)
 const light_oak = srgb(0xa5815a)
 
-// What the eye finds at one pixel. `normal` is on the eye's side.
+// What the eye finds at one pixel. `normal` is on the eye's side, and `place` and
+// `sheets_from_back` are as in a Corner.
 pub data Hit {
   finish: Finish,
   side: Side,
   position: Vec3,
   normal: Vec3,
   place: Vec2,
+  sheets_from_back: F64,
   footprint: Footprint,  // What the pixel sees of the artwork, where there is any.
   finest_detail: F64,    // The narrowest rim or streak that the picture can show here.
 }
@@ -26,7 +28,7 @@ pub fn color(book: Book, artwork: Map<Face, Frozen<Artwork>>, hit: Hit) -> Rgb {
   match hit.finish {
     :cloth => book.cloth
     :edges => {
-      shade = 0.84 + streaks(hit.place.x, hit.finest_detail / book.stock.thickness)
+      shade = 0.84 + streaks(hit.sheets_from_back, hit.finest_detail / book.stock.thickness)
       book.paper.map(level => level * F32(shade))
     }
     :print(leaf) | :lining(leaf) => {
