@@ -14,12 +14,21 @@ pub type Samples { pub readonly xs: [F64; sample_count], pub readonly ys: [F64; 
 // each neighbor as the neighbor's grows, so no ink is lost, and close ruling has much less moire.
 const reach = 0.75
 
-pub const pattern_count = 16
+const pattern_count = 16
 
 pub type Pattern = Int where 0 <= it < pattern_count
 
 // A rule that slipped between one pattern's samples would be missed all along its length.
 const patterns = List.filled_by(pattern_count, pattern => scatter(pattern))
+
+// Steps of this size, across and down, give nearby pixels patterns that are far apart.
+const pattern_steps: Vec2 = vec2(0.618034, 0.414214)
+
+// The pattern for a point of the picture.
+pub fn pattern_at(pixel: Vec2) -> Pattern {
+  share = pixel.dot(pattern_steps).floor_mod(1.0)
+  (share * F64(pattern_count)).to_int_clamped(0, pattern_count - 1)
+}
 
 // The pixel is divided into `side` cells each way, with a sample in each. No two samples are level
 // or above each other, so a rule that's level or upright is measured most finely. They're otherwise
@@ -47,7 +56,6 @@ fn place_of(share: F64) -> F64 {
 }
 
 // `across` and `down` are the steps on the page to the next pixel in the row and in the column.
-// Nearby pixels should have different patterns.
 pub data Footprint { across: Vec2, down: Vec2, pattern: Pattern = 0 }
 
 // The part of a page that a pixel sees. All of its samples are within `bounds`.

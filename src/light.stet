@@ -1,7 +1,7 @@
 // A lamp above the reader's left shoulder, in a room with some light of its own.
 import shading { Rgb, rgb }
+import ./hit { Hit }
 import ./shadow { toward_lamp }
-import ./surface { Hit }
 
 const lamp = rgb(0.63, 0.62, 0.61)
 const room = rgb(0.46, 0.44, 0.42)

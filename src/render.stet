@@ -6,14 +6,14 @@ import ./art { Artwork }
 import ./binding { Face, Side }
 import ./book { Book, board }
 import ./camera { Camera }
-import ./footprint { Footprint, pattern_count }
 import ./geometry { Vec2 }
+import ./hit { Hit }
 import ./light
-import ./model { Triangle, artwork_point }
+import ./model { Triangle }
 import ./motion { Pose }
 import ./raster { Band, Facet }
 import ./shadow { ShadowMap }
-import ./surface { Hit }
+import ./surface
 
 pub type Pixels = Int where 16 <= it <= 8192
 
@@ -21,12 +21,6 @@ pub type Pixels = Int where 16 <= it <= 8192
 // one comes first in the order of shading.
 const fineness = 3
 const subpixel_order = [4, 1, 3, 5, 7, 0, 2, 6, 8]
-
-// A step for measuring, in pixels. A whole one could leave a surface that's seen nearly edge on.
-const nudge = 0.001
-
-// Steps of this size, across and down, give nearby pixels patterns that are far apart.
-const pattern_steps: Vec2 = vec2(0.618034, 0.414214)
 
 // The rows that one core paints at a time.
 const band_rows = 8
@@ -136,7 +130,7 @@ fn Stage.is_one_surface(self, first: Int?, second: Int?) -> Bool {
 
 fn Stage.shade(self, pixel: Vec2, owner: Int?) -> Rgb {
   index = owner else return @shade_table(pixel)
-  hit = @hit(pixel, index)
+  hit = Hit(@camera, pixel, @triangles[index], @sides[index], @book.stock)
   is_thin = hit.finish is :print(leaf) and not @book.binding.is_cover(leaf)
   lit = @shadows.lit_share(hit.position, hit.normal, pixel)
   surface.color(@book, @artwork, hit).times(light.on_book(hit, is_thin, lit))
@@ -152,56 +146,4 @@ fn Stage.shade_table(self, pixel: Vec2) -> Rgb {
   from_middle = position.xy() - vec2(0.0, stock.height / 2.0)
   color = surface.table_color(from_middle.scale(1.0 / max(stock.width, stock.height)))
   color.times(light.on_table(@shadows.lit_share(position, vec3(0.0, 0.0, 1.0), pixel)))
-}
-
-// Finds where the pixel's ray meets the triangle's plane, by Cramer's rule. Returns the shares of
-// the second and third corners, and the depth.
-fn Stage.meet(self, pixel: Vec2, triangle: Triangle) -> (F64, F64, F64) {
-  [a, b, c] = triangle.corners
-  ray = @camera.ray(pixel)
-  (to_b, to_c) = (b.position - a.position, c.position - a.position)
-  to_eye = @camera.eye - a.position
-  (p, q) = (ray.cross(to_c), to_eye.cross(to_b))
-  inverse = 1.0 / to_b.dot(p)
-  (to_eye.dot(p) * inverse, ray.dot(q) * inverse, to_c.dot(q) * inverse)
-}
-
-fn Stage.place_at(self, pixel: Vec2, triangle: Triangle) -> Vec2 {
-  [a, b, c] = triangle.corners
-  (b_share, c_share, _) = @meet(pixel, triangle)
-  a.place + (b.place - a.place).scale(b_share) + (c.place - a.place).scale(c_share)
-}
-
-fn Stage.hit(self, pixel: Vec2, index: Int) -> Hit {
-  triangle = @triangles[index]
-  [a, b, c] = triangle.corners
-  ray = @camera.ray(pixel)
-  (b_share, c_share, depth) = @meet(pixel, triangle)
-
-  smooth = a.normal + (b.normal - a.normal).scale(b_share) + (c.normal - a.normal).scale(c_share)
-  normal = smooth.normalize_or_zero()
-  is_seen_from_behind = (triangle.normal().dot(normal) > 0.0) == (@sides[index] is :verso)
-
-  place = @place_at(pixel, triangle)
-  (side, stock) = (@sides[index], @book.stock)
-  on_artwork = artwork_point(place, side, stock)
-  across = artwork_point(@place_at(pixel + vec2(nudge, 0.0), triangle), side, stock) - on_artwork
-  down = artwork_point(@place_at(pixel + vec2(0.0, nudge), triangle), side, stock) - on_artwork
-  pattern = pixel.dot(pattern_steps).floor_mod(1.0) * F64(pattern_count)
-  Hit {
-    finish: triangle.finish,
-    side,
-    position: @camera.eye + ray.scale(depth),
-    normal: if is_seen_from_behind { -normal } else { normal },
-    place,
-    sheets_from_back: a.sheets_from_back
-      + (b.sheets_from_back - a.sheets_from_back) * b_share
-      + (c.sheets_from_back - a.sheets_from_back) * c_share,
-    finest_detail: @camera.pixel_size_at(depth) / max(normal.dot(ray).abs(), 0.02).sqrt(),
-    footprint: Footprint {
-      across: across.scale(1.0 / nudge),
-      down: down.scale(1.0 / nudge),
-      pattern: pattern.to_int_clamped(0, pattern_count - 1),
-    },
-  }
 }

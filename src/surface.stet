@@ -1,27 +1,14 @@
 // The color of each material, before any light falls on it.
 import shading { Rgb, noise, srgb }
 import ./art { Artwork }
-import ./binding { Face, Side }
+import ./binding { Face }
 import ./book { Book, Stock }
-import ./footprint { Footprint }
-import ./geometry { Vec2, Vec3 }
-import ./model { Finish, artwork_point }
+import ./geometry { Vec2 }
+import ./hit { Hit }
+import ./model { artwork_point }
 
 const dark_oak = srgb(0x7a5a3e)
 const light_oak = srgb(0xa5815a)
-
-// What the eye finds at one pixel. `normal` is on the eye's side, and `place` and
-// `sheets_from_back` are as in a Corner.
-pub data Hit {
-  finish: Finish,
-  side: Side,
-  position: Vec3,
-  normal: Vec3,
-  place: Vec2,
-  sheets_from_back: F64,
-  footprint: Footprint,  // What the pixel sees of the artwork, where there is any.
-  finest_detail: F64,    // The narrowest rim or streak that the picture can show here.
-}
 
 // `artwork` has every face that's turned toward the eye.
 pub fn color(book: Book, artwork: Map<Face, Frozen<Artwork>>, hit: Hit) -> Rgb {
