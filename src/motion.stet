@@ -134,7 +134,19 @@ fn Move.release_ms(self, nth: Size) -> Int {
   claim if nth == 0 { result == 0 }
 
   if @gap_ms >= min_even_gap_ms { return nth * @gap_ms }
-  nth * @gap_ms + (nth * nth * nth * 7 % 23) * @gap_ms / 23
+  nth * @gap_ms + late_steps(nth) * @gap_ms / steps_in_gap
+}
+
+const steps_in_gap = 23
+
+// How late a quick riffle's sheet is, in steps of its gap. With this prime, cubing shuffles the
+// steps: any 23 sheets in a row take each once, with no steady beat. The 7 only stirs them further.
+fn late_steps(nth: Size) -> Int {
+  require nth <= max_pages
+  claim 0 <= result < steps_in_gap
+  claim if nth == 0 { result == 0 }
+
+  nth * nth * nth * 7 % steps_in_gap
 }
 
 // How far to the left a leaf would be if the stacks didn't stop it.

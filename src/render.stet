@@ -20,7 +20,12 @@ pub type Pixels = Int where 16 <= it <= 8192
 // To find which surfaces a pixel sees, it's divided into this many subpixels each way. The middle
 // one comes first in the order of shading.
 const fineness = 3
-const subpixel_order = [4, 1, 3, 5, 7, 0, 2, 6, 8]
+const subpixels = fineness * fineness
+const subpixel_order: [Int; subpixels] = [4, 1, 3, 5, 7, 0, 2, 6, 8]
+
+// Two facets are shaded as one surface if the cosine between them is above this, which is about 11
+// degrees. That takes in neighbors on a curl, but not the two sides of a corner.
+const min_alignment = 0.98
 
 // The rows that one core paints at a time.
 const band_rows = 8
@@ -83,7 +88,7 @@ fn Stage.paint_rows(self, facets: [Facet], width: Size, top: Size, rows: Size) -
   var bytes = List<u8>()
   for row in 0..rows {
     for column in 0..width {
-      var owners: [Int?; 9] = [none; 9]
+      var owners: [Int?; subpixels] = [none; subpixels]
       for i, subpixel in subpixel_order {
         owners[i] =
           band.owner(column * fineness + subpixel % fineness, row * fineness + subpixel / fineness)
@@ -100,8 +105,8 @@ fn Stage.paint_rows(self, facets: [Facet], width: Size, top: Size, rows: Size) -
 }
 
 // Shades each surface in the pixel once, and weighs it by how many of the subpixels it has.
-fn Stage.pixel_color(self, pixel: Vec2, owners: [Int?; 9]) -> Rgb {
-  var total = shading.black, is_counted = [false; 9]
+fn Stage.pixel_color(self, pixel: Vec2, owners: [Int?; subpixels]) -> Rgb {
+  var total = shading.black, is_counted = [false; subpixels]
   for first, subpixel in subpixel_order {
     if is_counted[first] { continue }
     var count = 1
@@ -125,7 +130,7 @@ fn Stage.is_one_surface(self, first: Int?, second: Int?) -> Bool {
   (some(a), some(b)) = (first, second) else return false
   @triangles[a].finish == @triangles[b].finish
     and @sides[a] == @sides[b]
-    and @triangles[a].corners[0].normal.dot(@triangles[b].corners[0].normal) > 0.98
+    and @triangles[a].corners[0].normal.dot(@triangles[b].corners[0].normal) > min_alignment
 }
 
 fn Stage.shade(self, pixel: Vec2, owner: Int?) -> Rgb {

@@ -62,9 +62,7 @@ pub fn ShadowMap.lit_share(self, position: Vec3, normal: Vec3, pixel: Vec2) -> F
   facing = if tilt.z < 0.0 { -tilt } else { tilt }
   point = (from_lamp(position) - @origin).scale(@scale) + facing
   slope = facing.xy().scale(-1.0 / max(facing.z, 0.05))
-  turn = forward(
-    tau * (52.9829189 * pixel.dot(vec2(0.06711056, 0.00583715)).floor_mod(1.0)).floor_mod(1.0)
-  )
+  turn = forward(tau * gradient_noise(pixel))
 
   reach = max(-point.z * spread, min_softness)
   var gaps = 0.0, blockers = 0
@@ -82,6 +80,12 @@ pub fn ShadowMap.lit_share(self, position: Vec3, normal: Vec3, pixel: Vec2) -> F
     tap => @gap_to_blocker(point, slope, tap.rotate(turn).scale(softness)) is none
   )
   F64(clear) / F64(filter_taps.size)
+}
+
+// A share from 0 to 1 that's far from those of the pixels around it, so that any few of them have
+// an even mix. This is Jorge Jimenez's interleaved gradient noise, with his published constants.
+fn gradient_noise(pixel: Vec2) -> F64 {
+  (52.9829189 * pixel.dot(vec2(0.06711056, 0.00583715)).floor_mod(1.0)).floor_mod(1.0)
 }
 
 // Returns how far something stands above the point's own plane, at an offset from the point.
