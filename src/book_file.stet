@@ -58,41 +58,34 @@ fn in_words(length: Millimeters) -> Text { "{length.text().without_trailing_zero
 
 fn Draft.read_line(edit self, line: Int, edit words: Fields) {
   keyword = words.word("a keyword")
-  if keyword == "pause" {
-    face = @read_face(edit words)
-    @pauses.push(Pause { face, ms: words.pause_ms() })
-  } else if keyword == "draw" {
-    target = @read_target(edit words)
-    if target is :face(face) { @give_once(face.label()) }
-    @drawings.push(Drawing { line, target })
-  } else if keyword == "bare" {
-    @bare.push(@read_pages(edit words))
-  } else if keyword == "number" {
-    range = words.page_range(@page_count())
-    style = words.read("roman or none", word => style_named(word))
-    @styles.set(range, style) catch refusal { fail Mistake { message: refusal.message } }
-  } else if ShapeName.from_name(keyword) is some(name) {
-    if @drawings.is_empty() {
-      fail Mistake { message: "a shape needs a 'draw' line above it" }
-    }
-
-    color = words.color()
-    figure = read_figure(name, edit words)
-    edit drawing = @drawings[@drawings.size - 1]
-    is_on_pages = drawing.target is :face(:page(_)) | :range(_, _)
-    if figure is :text(text, _, _) and text.has('#') and not is_on_pages {
-      fail Mistake { message: "a cover or a spread has no page number for '#'" }
-    }
-
-    drawing.items.push(Item { figure, color })
-  } else {
-    setting = SettingName.from_name(keyword)
-      else fail unexpected(keyword, "a setting, a shape, 'draw' or 'pause'")
-    @give_once("'{keyword}'")
-    @read_setting(setting, edit words)
+  match keyword {
+    "pause" => @read_pause(edit words)
+    "draw" => @read_draw(line, edit words)
+    "bare" => @bare.push(@read_pages(edit words))
+    "number" => @read_number(edit words)
+    _ if ShapeName.from_name(keyword) is some(shape) => @read_shape(shape, edit words)
+    _ if SettingName.from_name(keyword) is some(setting) => @read_setting(setting, edit words)
+    else => fail unexpected(keyword, "a setting, a shape, 'draw' or 'pause'")
   }
 
   words.finish()
+}
+
+fn Draft.read_pause(edit self, edit words: Fields) {
+  face = @read_face(edit words)
+  @pauses.push(Pause { face, ms: words.pause_ms() })
+}
+
+fn Draft.read_draw(edit self, line: Int, edit words: Fields) {
+  target = @read_target(edit words)
+  if target is :face(face) { @give_once(face.label()) }
+  @drawings.push(Drawing { line, target })
+}
+
+fn Draft.read_number(edit self, edit words: Fields) {
+  range = words.page_range(@page_count())
+  style = words.read("roman or none", word => style_named(word))
+  @styles.set(range, style) catch refusal { fail Mistake { message: refusal.message } }
 }
 
 table style_named(word: Str) -> Style? {
@@ -109,6 +102,7 @@ fn Draft.give_once(edit self, name: Str) {
 type SettingName = pages | size | thickness | stiffness | paper | cloth
 
 fn Draft.read_setting(edit self, setting: SettingName, edit words: Fields) {
+  @give_once("'{setting.name}'")
   match setting {
     :pages => {
       @pages = words.whole("a count", 1, max_pages)
@@ -176,6 +170,23 @@ fn Draft.read_face(self, edit words: Fields) -> Face {
 }
 
 type ShapeName = rect | disc | ring | polygon | line | text
+
+// Adds a shape to the latest drawing.
+fn Draft.read_shape(edit self, name: ShapeName, edit words: Fields) {
+  if @drawings.is_empty() {
+    fail Mistake { message: "a shape needs a 'draw' line above it" }
+  }
+
+  edit drawing = @drawings[@drawings.size - 1]
+  color = words.color()
+  figure = read_figure(name, edit words)
+  is_on_pages = drawing.target is :face(:page(_)) | :range(_, _)
+  if figure is :text(text, _, _) and text.has('#') and not is_on_pages {
+    fail Mistake { message: "a cover or a spread has no page number for '#'" }
+  }
+
+  drawing.items.push(Item { figure, color })
+}
 
 fn read_figure(name: ShapeName, edit words: Fields) -> Figure {
   match name {
