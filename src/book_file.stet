@@ -6,8 +6,8 @@ import ./book { Book, Millimeters, Stock }
 import ./fields { Fields, Mistake, unexpected }
 import ./film { Pause }
 import ./layout { Drawing, Figure, Item, Layout, Placement, Target }
-import ./lettering
 import ./numbering { Numbering, Style, Styles }
+import ./wording { Wording }
 
 // It has no line if it's about the file as a whole.
 pub data BadBook { line: Int?, message: Text }
@@ -179,16 +179,11 @@ fn Draft.read_shape(edit self, name: ShapeName, edit words: Fields) {
 
   edit drawing = @drawings[@drawings.size - 1]
   color = words.color()
-  figure = read_figure(name, edit words)
-  is_on_pages = drawing.target is :face(:page(_)) | :range(_, _)
-  if figure is :text(text, _, _) and text.has('#') and not is_on_pages {
-    fail Mistake { message: "a cover or a spread has no page number for '#'" }
-  }
-
+  figure = read_figure(name, drawing.target, edit words)
   drawing.items.push(Item { figure, color })
 }
 
-fn read_figure(name: ShapeName, edit words: Fields) -> Figure {
+fn read_figure(name: ShapeName, target: Target, edit words: Fields) -> Figure {
   match name {
     :rect => :shape(:rect(words.point(), vec2(words.length("a width"), words.length("a height"))))
     :disc => :shape(:disc(words.point(), words.length("a radius")))
@@ -204,14 +199,7 @@ fn read_figure(name: ShapeName, edit words: Fields) -> Figure {
     :text => {
       height = words.length("a letter height")
       middle = words.point()
-      text = words.rest()
-      for character in text.chars {
-        if character != '#' and not lettering.has_glyph(character) {
-          fail unexpected("{character}", "A to Z, 0 to 9 or one of .,-'!?")
-        }
-      }
-
-      :text(text, middle, height)
+      :text(Wording.read(words.rest(), target.is_on_pages()), middle, height)
     }
   }
 }

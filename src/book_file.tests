@@ -1,4 +1,4 @@
-import ./helpers { square }
+import ./helpers { square, written }
 
 const sample = """
   pages 6  // A comment.
@@ -121,8 +121,8 @@ test "the blank side after an odd last page can't be drawn on or paused on" {
 
 test "words are written in their order, with one space between them" {
   var words = Fields("8 50 20 At  last -  ho! // Not this.")
-  expect read_figure(:text, edit words).shapes(vec2(0.0, 0.0), none)
-    == lettering.write("AT LAST - HO!", vec2(50.0, 20.0), 8.0)
+  expect read_figure(:text, :face(:front), edit words).shapes(vec2(0.0, 0.0), none)
+    == written("AT LAST - HO!", vec2(50.0, 20.0), 8.0)
 }
 
 test "each face gets its own shapes, with later ones on top" {

@@ -1,11 +1,13 @@
 // Generated books, caught at some moment of a move, and a search for curves that cross.
 import shading { black }
 import vectors { vec2 }
+import ./art { Shape }
 import ./binding { Binding }
 import ./book { Book, Stiffness, Stock }
 import ./footprint { Footprint }
 import ./geometry { Vec2 }
 import ./layout { Layout }
+import ./lettering { Glyph }
 import ./motion { Gait, Move, Pose }
 import ./numbering { Numbering, Styles }
 
@@ -86,6 +88,12 @@ pub fn Instant.pose(self) -> Pose { @move().pose(@ms()) }
 // A pixel on a page that faces the camera.
 pub fn square(side: F64) -> Footprint {
   Footprint { across: vec2(side, 0.0), down: vec2(0.0, side) }
+}
+
+// The strokes of some words, with no book file to read them from.
+pub fn written(text: Str, middle: Vec2, height: F64) -> List<Shape> {
+  glyphs = text.char_list().map(character => Glyph.of(character) else panic("it has no glyph"))
+  lettering.write(glyphs, middle, height)
 }
 
 pub data Segment { start: Vec2, end: Vec2 }

@@ -6,9 +6,10 @@ import ./binding { Binding, Face, PageRange, Spread }
 import ./geometry { Vec2 }
 import ./lettering
 import ./numbering { Numbering }
+import ./wording { Wording }
 
-// A # in the words stands for the page's number. `middle` is the middle of their baseline.
-pub type Figure = shape(Shape) | text(words: Text, middle: Vec2, height: F64)
+// `middle` is the middle of the words' baseline.
+pub type Figure = shape(Shape) | text(words: Wording, middle: Vec2, height: F64)
 
 pub data Item { figure: Figure, color: Rgb }
 
@@ -19,6 +20,9 @@ pub type Hand = left | right
 pub type Placement = alike | only(Hand) | facing
 
 pub type Target = face(Face) | range(PageRange, Placement) | spread(Spread)
+
+// Only these have page numbers. A spread has none, even where it lies on two pages.
+pub fn Target.is_on_pages(self) -> Bool { self is :face(:page(_)) | :range(_, _) }
 
 // A `draw` line, and the shapes that follow it.
 pub data Drawing { line: Int, target: Target, items: List<Item> = [] }
@@ -210,15 +214,10 @@ fn Figure.reflected(self, page_width: F64) -> Figure {
   }
 }
 
-// On a face with no number, words that ask for one are left out.
+// `number` is the page's, if it has one.
 pub fn Figure.shapes(self, origin: Vec2, number: Text?) -> List<Shape> {
   match self {
     :shape(shape) => [shape.moved(origin)]
-    :text(words, middle, height) => {
-      filled_in = if words.has('#') { words.replace("#", number else return []) } else { words }
-      lettering.write(filled_in, origin + middle, height) catch _ {
-        panic("words are checked as they're read")
-      }
-    }
+    :text(words, middle, height) => lettering.write(words.glyphs(number), origin + middle, height)
   }
 }

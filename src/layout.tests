@@ -1,6 +1,6 @@
 import ./book_file
 import ./footprint { Footprint }
-import ./helpers { Format, square }
+import ./helpers { Format, square, written }
 import ./model
 
 fn laid_out(pages: Int, lines: Str) -> Layout {
@@ -120,7 +120,7 @@ test "each # becomes the page's number before centering, and needs one" {
     each((4, ["-IV-IV", "HEAD", "IV"]), (5, ["", "HEAD", ""]), (16, ["-10-10", "HEAD", ""]))
   var expected = List<Shape>()
   for row, words in lines {
-    expected.append(lettering.write(words, vec2(50.0, 20.0 * F64(row + 1)), 8.0))
+    expected.append(written(words, vec2(50.0, 20.0 * F64(row + 1)), 8.0))
   }
 
   expect layout.marks(:page(page), 500.0).map(mark => mark.shape) == expected
@@ -191,5 +191,5 @@ test "facing words move to the other side, and don't read mirrored" {
   layout = laid_out(14, "draw 1-14 facing\ntext #000000 8 450 20 Leaf #\nnumber 13-14 none")
   (page, words, x) = each((9, "LEAF 9", 450.0), (12, "LEAF 12", 50.0), (14, "", 50.0))
   expect layout.marks(:page(page), 500.0).map(mark => mark.shape)
-    == lettering.write(words, vec2(x, 20.0), 8.0)
+    == written(words, vec2(x, 20.0), 8.0)
 }

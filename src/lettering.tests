@@ -1,15 +1,14 @@
 import shading { black, white }
 import ./art { Artwork, Mark }
-import ./helpers { square }
+import ./helpers { square, written }
 
 test "an L stands on its baseline, and is centered" {
-  expect write("l", vec2(50.0, 20.0), 8.0)
+  expect written("l", vec2(50.0, 20.0), 8.0)
     == [:line([vec2(47.0, 12.0), vec2(47.0, 20.0), vec2(53.0, 20.0)], 1.0)]
-  expect write("né", vec2(0.0, 0.0), 8.0) fails NoGlyph { character: 'é' }
 }
 
 test "every glyph is made of whole strokes, and no two are the same" {
-  glyphs = List.filled_by(128, code => Char(u8(code))).filter_map(character => strokes(character))
+  glyphs = Glyph.all.map(glyph => glyph.strokes)
   expect glyphs.size == 43 and glyphs.all(glyph => glyphs.count(other => other == glyph) == 1)
   for glyph in glyphs {
     expect glyph.words().all(stroke => stroke.size >= 4 and stroke.size % 2 == 0)
@@ -17,6 +16,15 @@ test "every glyph is made of whole strokes, and no two are the same" {
 }
 
 const alphabet = "ABCDEFGHIJKLMNOPQRSTUVWXYZ0123456789.,-'!?"
+
+test "only the alphabet and the space have glyphs, and a small letter has its capital's" {
+  for code in 0..0x250 {
+    character = Char.of(u32(code)) else panic("these are all characters")
+    capital = character.upper_ascii()
+    is_known = "{alphabet} ".contains("{capital}")
+    expect Glyph.of(character)?.character == if is_known { capital } else { none }
+  }
+}
 
 fn points_of(shapes: [Shape]) -> List<Vec2> {
   shapes.flat_map(shape => {
@@ -27,21 +35,21 @@ fn points_of(shapes: [Shape]) -> List<Vec2> {
 
 test "letters run from left to right, evenly spaced about the middle" (picks: List<u8>) {
   letters = picks.map(pick => "{(alphabet + " ").char_list()[Int(pick) % 43]}")
-  written = points_of(write(letters.join(""), vec2(70.0, 30.0), 16.0))
+  together = points_of(written(letters.join(""), vec2(70.0, 30.0), 16.0))
   var alone = List<Vec2>(), x = 70.0 - 16.8 * F64(letters.size - 1) / 2.0
   for letter in letters {
-    alone.append(points_of(write(letter, vec2(x, 30.0), 16.0)))
+    alone.append(points_of(written(letter, vec2(x, 30.0), 16.0)))
     x += 16.8
   }
 
-  expect written.size == alone.size
-  for i, point in written { expect (point - alone[i]).length() < 1e-9 }
+  expect together.size == alone.size
+  for i, point in together { expect (point - alone[i]).length() < 1e-9 }
 }
 
 // Draws each character by itself, with a # for each point of its grid that the pen touches.
 fn specimen(characters: Str) -> Text {
   glyphs = characters.char_list().map(character => {
-    marks = write("{character}", vec2(4.0, 9.0), 8.0).map(shape => Mark { shape, color: white })
+    marks = written("{character}", vec2(4.0, 9.0), 8.0).map(shape => Mark { shape, color: white })
     Artwork(vec2(8.0, 10.0), black, marks)
   })
 
